@@ -1,0 +1,140 @@
+// Turns overlapping rain totals into one history, with an entry for each hour.
+
+// A depth of water, in micrometers. The limit is far above any day's rain on record.
+pub type Depth = Int where 0 <= it <= 10_000_000
+
+// A gauge caught `depth` in the hours `start..end` of the history.
+pub data Total { start: Size, end: Size, depth: Depth } where start < end
+
+fn Total.covers(self, hour: Int) -> Bool { @start <= hour < @end }
+
+// The rain that a history has counted in `start..end`. In a history, none is an hour that nobody
+// reported, and 0 is a dry one.
+spec fn counted(history: [Depth?], start: Int, end: Int) -> Int {
+  history[start..end].sum(hour => hour else 0)
+}
+
+// The least rain that can have fallen in these hours.
+pub fn known_rain(hours: [Depth?]) -> Int { hours.sum(hour => hour else 0) }
+
+// The part of a total that the history doesn't have yet.
+fn Total.remainder(self, history: [Depth?]) -> Int { @depth - known_rain(history[@start..@end]) }
+
+// No period has more rain in the history than the gauge caught in it.
+spec fn is_within(history: [Depth?], totals: [Total]) -> Bool {
+  every total in totals {
+    total.end <= history.size and counted(history, total.start, total.end) <= total.depth
+  }
+}
+
+// A total covers this hour, and all of its rain is in the history.
+spec fn is_accounted_for(history: [Depth?], hour: Int, totals: [Total]) -> Bool {
+  any total in totals {
+    total.start <= hour < total.end <= history.size
+      and counted(history, total.start, total.end) == total.depth
+  }
+}
+
+spec fn explains_dry_hours(history: [Depth?], totals: [Total]) -> Bool {
+  every hour in 0..history.size {
+    if history[hour] == 0 { is_accounted_for(history, hour, totals) }
+  }
+}
+
+// Builds one station's history. Short totals go in first, since they say best when the rain fell.
+// A longer one adds only what they left out, spread evenly over the hours that they missed. Where
+// totals contradict each other, the smaller one wins.
+pub fn untangle(totals: [Total], hour_count: Size) -> List<Depth?> {
+  require totals.all(total => total.end <= hour_count)
+  claim result.size == hour_count
+
+  // No rain is counted twice.
+  claim is_within(result, totals)
+
+  // An hour has a value if a total covers it, and only then.
+  claim every hour in 0..hour_count {
+    (result[hour] is not none) == any total in totals { total.start <= hour < total.end }
+  }
+
+  // An hour is dry only if a total leaves no rain for it.
+  claim explains_dry_hours(result, totals)
+
+  shortest_first = totals.sorted_by(total => (total.end - total.start, total.depth, total.start))
+  var history = List<Depth?>.filled(hour_count, none)
+  for at, total in shortest_first {
+    invariant history.size == hour_count and is_within(history, totals)
+    invariant every hour in 0..hour_count {
+      (history[hour] is not none)
+        == any done in shortest_first[..at] { done.start <= hour < done.end }
+    }
+
+    invariant explains_dry_hours(history, totals)
+
+    spread(edit history, total, totals)
+  }
+
+  history
+}
+
+// Shares a total's remainder among its hours that have no value yet.
+fn spread(edit history: List<Depth?>, total: Total, totals: [Total]) {
+  proved require totals.has(total) and is_within(history, totals)
+  proved require explains_dry_hours(history, totals)
+  claim history.size == old history.size and is_within(history, totals)
+  claim explains_dry_hours(history, totals)
+  claim every hour in 0..history.size {
+    (history[hour] is not none) == ((old history)[hour] is not none or total.covers(hour))
+  }
+
+  for hour in total.start..total.end {
+    invariant history.size == old history.size and is_within(history, totals)
+    invariant explains_dry_hours(history, totals)
+    invariant every other in 0..history.size {
+      (history[other] is not none)
+        == ((old history)[other] is not none or total.start <= other < hour)
+    }
+
+    if history[hour] is not none { continue }
+    later_gaps = history[hour + 1..total.end].count(later => later is none)
+    share = total.remainder(history).ceil_div(1 + later_gaps)
+    record(edit history, hour, share, totals)
+  }
+}
+
+// Gives an hour as much of `share` as every total that covers it has room for.
+fn record(edit history: List<Depth?>, hour: Size, share: Depth, totals: [Total]) {
+  proved require hour < history.size and history[hour] is none and is_within(history, totals)
+  claim history.size == old history.size and is_within(history, totals)
+  claim history[hour] is not none
+  claim every other in 0..history.size { other == hour or history[other] == (old history)[other] }
+  claim if share > 0 and history[hour] == 0 { is_accounted_for(history, hour, totals) }
+  claim every other in 0..history.size {
+    if is_accounted_for(old history, other, totals) { is_accounted_for(history, other, totals) }
+  }
+
+  var depth = share
+  for at, total in totals {
+    invariant every done in totals[..at] {
+      if done.covers(hour) { counted(history, done.start, done.end) + depth <= done.depth }
+    }
+
+    invariant if share > 0 and depth == 0 { is_accounted_for(history, hour, totals) }
+
+    if total.covers(hour) { depth = min(depth, total.remainder(history)) }
+  }
+
+  fill_gap(edit history, hour, depth)
+}
+
+fn fill_gap(edit history: List<Depth?>, hour: Size, depth: Depth) {
+  proved require hour < history.size and history[hour] is none
+  claim history == (old history).with_item_at(hour, depth)
+  claim every start in 0..history.size {
+    every end in start..=history.size {
+      counted(history, start, end)
+        == counted(old history, start, end) + if start <= hour < end { depth } else { 0 }
+    }
+  }
+
+  history[hour] = depth
+}

@@ -1,0 +1,49 @@
+fn total(start: Size, end: Size, depth: Depth) -> Total { Total { start, end, depth } }
+
+test "a shower that's in an hourly, a six-hour and a daily total counts once" {
+  history = untangle([total(0, 24, 5000), total(6, 12, 5000), total(7, 8, 5000)], 24)
+  expect history[7] == 5000
+  expect known_rain(history) == 5000
+}
+
+test "a longer total gives what's left of it to the hours that were missed" {
+  expect untangle([total(0, 4, 901), total(0, 1, 300), total(2, 3, 0)], 4) == [300, 301, 0, 300]
+}
+
+test "an hour that no total covers stays unknown" {
+  expect untangle([total(0, 1, 0), total(2, 3, 70)], 3) == [0, none, 70]
+  expect untangle([], 2) == [none, none]
+}
+
+test "a repeated total counts once" {
+  expect untangle([total(0, 1, 40), total(0, 1, 40)], 1) == [40]
+}
+
+test "totals that partly overlap share the rain between them" {
+  expect untangle([total(0, 2, 60), total(1, 3, 0)], 3) == [60, 0, 0]
+  expect untangle([total(0, 2, 60), total(1, 3, 100)], 3) == [30, 30, 70]
+}
+
+test "where totals contradict each other, the smaller wins" {
+  expect untangle([total(0, 1, 90), total(0, 1, 40)], 1) == [40]
+  expect untangle([total(0, 1, 50), total(1, 2, 50), total(0, 2, 70)], 2) == [50, 20]
+}
+
+type HourOfDay = Int where 0 <= it < 24
+type Quarter = Int where 0 <= it < 4
+
+test "whichever shorter totals arrive, a day has just the rain that fell" (
+  fell: [u16; 24],
+  hours: List<HourOfDay>,
+  quarters: List<Quarter>,
+) {
+  periods = hours.map(hour => (hour, hour + 1)) + quarters.map(q => (q * 6, q * 6 + 6)) + [(0, 24)]
+  totals =
+    periods.map(((start, end)) => total(start, end, fell[start..end].sum(depth => Int(depth))))
+  history = untangle(totals, 24)
+  for sent in totals {
+    expect known_rain(history[sent.start..sent.end]) == sent.depth
+  }
+
+  expect untangle(totals.reversed(), 24) == history
+}
