@@ -1,7 +1,7 @@
 // Turns overlapping rain totals into one history, with an entry for each hour.
 
-// A depth of water, in micrometers. The limit is far above any day's rain on record.
-pub type Depth = Int where 0 <= it <= 10_000_000
+// A depth of water, in micrometers.
+pub type Depth = Int where it >= 0
 
 // A gauge caught `depth` in the hours `start..end` of the history.
 pub data Total { start: Size, end: Size, depth: Depth } where start < end
@@ -137,4 +137,128 @@ fn fill_gap(edit history: List<Depth?>, hour: Size, depth: Depth) {
   }
 
   history[hour] = depth
+}
+
+// Two stations may put the same rain this many hours apart, since a daily total doesn't say when it
+// fell.
+const same_rain_hours = 24
+
+// Joins the stations' histories into one. They come nearest first, and each only fills the gaps
+// that the nearer ones left.
+pub fn merge(stations: [List<Depth?>], hour_count: Size) -> List<Depth?> {
+  require stations.all(station => station.size == hour_count)
+  claim result.size == hour_count
+
+  // No rain is counted twice: no period of up to a day has more than one station caught in it.
+  claim every start in 0..hour_count {
+    every end in start..=min(start + 24, hour_count) {
+      counted(result, start, end) == 0
+        or any station in stations { counted(result, start, end) <= counted(station, start, end) }
+    }
+  }
+
+  // An hour has a value only if a station has one, and is dry only if it was dry at a station.
+  claim every hour in 0..hour_count {
+    result[hour] is none or any station in stations { is_backed_by(result[hour], station[hour]) }
+  }
+
+  // All that the nearest station knows is kept.
+  claim every hour in 0..hour_count {
+    if stations.size > 0 and stations[0][hour] is not none { result[hour] == stations[0][hour] }
+  }
+
+  var history = stations.first() else return List<Depth?>.filled(hour_count, none)
+  for neighbor in stations[1..] {
+    invariant history.size == hour_count
+    invariant every start in 0..hour_count {
+      every end in start..=min(start + 24, hour_count) {
+        any station in stations { counted(history, start, end) <= counted(station, start, end) }
+      }
+    }
+
+    invariant every hour in 0..hour_count {
+      history[hour] is none
+        or any station in stations { is_backed_by(history[hour], station[hour]) }
+    }
+
+    invariant every hour in 0..hour_count {
+      stations[0][hour] is none or history[hour] == stations[0][hour]
+    }
+
+    borrow(edit history, neighbor)
+  }
+
+  history
+}
+
+spec fn is_backed_by(merged: Depth?, reported: Depth?) -> Bool {
+  merged is some(used) and reported is some(caught) and used <= caught and (used > 0 or caught == 0)
+}
+
+// Fills a history's gaps from a neighbor. If the neighbor's rain may all be in the history already,
+// at another hour, the gap stays: nobody said that the hour was dry.
+fn borrow(edit history: List<Depth?>, neighbor: [Depth?]) {
+  proved require history.size == neighbor.size
+  claim is_borrowed(history, old history, neighbor)
+
+  for hour in 0..neighbor.size {
+    invariant is_borrowed(history, old history, neighbor)
+
+    if history[hour] is none and neighbor[hour] is some(caught) {
+      depth = uncounted_rain(history, neighbor, hour, caught)
+      if depth > 0 or caught == 0 { fill_gap(edit history, hour, depth) }
+    }
+  }
+}
+
+spec fn is_borrowed(after: [Depth?], before: [Depth?], neighbor: [Depth?]) -> Bool {
+  after.size == before.size == neighbor.size
+    and every hour in 0..after.size {
+      after[hour] == before[hour]
+        or (before[hour] is none and is_backed_by(after[hour], neighbor[hour]))
+    }
+    and every start in 0..after.size {
+      every end in start..=min(start + 24, after.size) {
+        counted(after, start, end)
+          <= max(counted(before, start, end), counted(neighbor, start, end))
+      }
+    }
+}
+
+// How much of what a neighbor caught in this hour can't be in the history yet. That's the least by
+// which the neighbor leads, over all the periods around the hour.
+fn uncounted_rain(history: [Depth?], neighbor: [Depth?], hour: Size, caught: Depth) -> Depth {
+  proved require hour < history.size == neighbor.size
+  claim result <= caught
+  claim every start in 0..=hour {
+    every end in hour + 1..=min(start + 24, history.size) {
+      has_room(history, neighbor, start, end, result)
+    }
+  }
+
+  if caught == 0 { return 0 }
+  var depth = caught
+  for start in max(hour + 1 - same_rain_hours, 0)..hour + 1 {
+    invariant depth <= caught
+    invariant every done in 0..start {
+      every end in hour + 1..=min(done + 24, history.size) {
+        has_room(history, neighbor, done, end, depth)
+      }
+    }
+
+    spec before = depth
+    for end in hour + 1..min(start + same_rain_hours, history.size) + 1 {
+      invariant depth <= before
+      invariant every done in hour + 1..end { has_room(history, neighbor, start, done, depth) }
+
+      lead = known_rain(neighbor[start..end]) - known_rain(history[start..end])
+      depth = min(depth, max(lead, 0))
+    }
+  }
+
+  depth
+}
+
+spec fn has_room(history: [Depth?], neighbor: [Depth?], start: Int, end: Int, depth: Int) -> Bool {
+  depth == 0 or counted(history, start, end) + depth <= counted(neighbor, start, end)
 }

@@ -47,3 +47,33 @@ test "whichever shorter totals arrive, a day has just the rain that fell" (
 
   expect untangle(totals.reversed(), 24) == history
 }
+
+test "the nearest station is believed, and the next ones fill its gaps" {
+  expect merge([[0, none, none, none], [70, 20, none, none], [90, 90, 0, none]], 4)
+    == [0, 20, 0, none]
+  expect merge([], 1) == [none]
+}
+
+test "a storm that reaches the next station an hour later counts once" {
+  expect merge([[800, none, 0], [0, 800, 0]], 3) == [800, none, 0]
+  expect merge([[800, none, 0], [0, 900, 0]], 3) == [800, 100, 0]
+  expect merge([[none, 800, 0], [800, 0, 0]], 3) == [none, 800, 0]
+}
+
+test "a neighbor's daily total doesn't repeat a shower that the nearest station caught" {
+  nearest = untangle([total(0, 1, 2400)], 24)
+  neighbor = untangle([total(0, 24, 2400)], 24)
+  expect known_rain(merge([nearest, neighbor], 24)) == 2400
+}
+
+test "storms that are a day apart both count" {
+  nearest = untangle([total(0, 1, 500)], 25)
+  neighbor = untangle([total(24, 25, 300)], 25)
+  expect known_rain(merge([nearest, neighbor], 25)) == 800
+}
+
+test "a neighbor that saw the same weather fills every gap" (hours: [(u16, Bool); 30]) {
+  fell: List<Depth?> = hours.map(((depth, _)) => depth)
+  nearest: List<Depth?> = hours.map(((depth, was_sent)) => if was_sent { depth } else { none })
+  expect merge([nearest, fell], 30) == fell
+}
