@@ -1,0 +1,92 @@
+// Carries a bed's moisture through a history that may have gaps.
+import ./bucket { Bucket, Capacity }
+import ./rain { Depth }
+
+// What a bed got in one hour, and what its crop wanted. `rain` is none if nobody reported it.
+pub data Hour { rain: Depth?, watering: Depth = 0, demand: Depth = 0 }
+
+// The bed as it is if no rain fell in the unreported hours, and as it is if they soaked it.
+pub data Moisture { driest: Bucket, wettest: Bucket }
+
+pub fn Moisture.fill(edit self, depth: Depth) {
+  @driest.fill(depth)
+  @wettest.fill(depth)
+}
+
+// A bed's real level, where `missed[i]` is what fell in hour i if it wasn't reported.
+spec fn real_level(capacity: Capacity, hours: [Hour], missed: [Depth]) -> Int {
+  claim 0 <= result <= capacity
+
+  last = hours.last() else return capacity / 2
+  before = real_level(capacity, hours[..hours.size - 1], missed)
+  fell = last.rain else missed.get(hours.size - 1) else 0
+  level_after_hour(capacity, before, last, fell)
+}
+
+spec fn level_after_hour(capacity: Capacity, level: Int, hour: Hour, fell: Int) -> Int {
+  bucket.level_after_drying(capacity, min(level + hour.watering + fell, capacity), hour.demand)
+}
+
+// Follows a bed that was half full before the first hour.
+pub fn carry(capacity: Capacity, hours: [Hour]) -> Moisture {
+  claim result.driest.capacity == capacity == result.wettest.capacity
+
+  // A missing report is never read as a dry hour: whatever fell then, the answer allows for it.
+  claim every missed: List<Depth> {
+    result.driest.level <= real_level(capacity, hours, missed) <= result.wettest.level
+  }
+
+  // Only a missing report leaves any doubt.
+  claim result.driest.level == real_level(capacity, hours, [])
+  claim if hours.all(hour => hour.rain is not none) { result.wettest.level == result.driest.level }
+
+  var moisture = Moisture { driest: Bucket.empty(capacity), wettest: Bucket.empty(capacity) }
+  moisture.fill(capacity / 2)
+  for at, hour in hours {
+    invariant moisture.driest.capacity == capacity == moisture.wettest.capacity
+    invariant every missed: List<Depth> {
+      moisture.driest.level <= real_level(capacity, hours[..at], missed) <= moisture.wettest.level
+    }
+
+    invariant moisture.driest.level == real_level(capacity, hours[..at], [])
+    invariant if hours[..at].all(done => done.rain is not none) {
+      moisture.wettest.level == moisture.driest.level
+    }
+
+    moisture.pass(hour)
+  }
+
+  moisture
+}
+
+fn Moisture.pass(edit self, hour: Hour) {
+  spec capacity = old @driest.capacity
+  proved require @driest.capacity == @wettest.capacity
+  claim @driest.capacity == capacity == @wettest.capacity
+  claim @driest.level == level_after_hour(capacity, old @driest.level, hour, hour.rain else 0)
+  claim @wettest.level
+    == level_after_hour(capacity, old @wettest.level, hour, hour.rain else capacity)
+  claim every level: Depth, fell: Depth {
+    if old @driest.level <= level <= old @wettest.level and fell == (hour.rain else fell) {
+      @driest.level <= level_after_hour(capacity, level, hour, fell) <= @wettest.level
+    }
+  }
+
+  @fill(hour.watering)
+  match hour.rain {
+    some(depth) => @fill(depth)
+    none => @wettest.fill(@wettest.room())
+  }
+
+  prove every drier: Depth, wetter: Depth {
+    if drier <= wetter {
+      bucket.level_after_drying(capacity, drier, hour.demand)
+        <= bucket.level_after_drying(capacity, wetter, hour.demand)
+    }
+  } by {
+    bucket.wetter_stays_wetter(capacity, drier, wetter, hour.demand)
+  }
+
+  @driest.dry(hour.demand)
+  @wettest.dry(hour.demand)
+}

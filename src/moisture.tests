@@ -1,0 +1,22 @@
+fn levels(hours: [Hour]) -> (Int, Int) {
+  moisture = carry(1000, hours)
+  (moisture.driest.level, moisture.wettest.level)
+}
+
+test "a bed starts half full, and gains rain and watering" {
+  expect levels([]) == (500, 500)
+  expect levels([Hour { rain: 100, watering: 200, demand: 30 }]) == (770, 770)
+}
+
+test "what overflowed doesn't help later" {
+  expect levels([Hour { rain: 9000 }, Hour { rain: 0, demand: 400 }]) == (600, 600)
+}
+
+test "an unreported hour leaves a doubt that a dry one doesn't" {
+  expect levels([Hour { rain: 0, demand: 10 }]) == (490, 490)
+  expect levels([Hour { rain: none, demand: 10 }]) == (490, 990)
+}
+
+test "a later soaking ends the doubt" {
+  expect levels([Hour { rain: none }, Hour { rain: 0, watering: 500, demand: 10 }]) == (990, 990)
+}
