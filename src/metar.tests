@@ -1,0 +1,75 @@
+// A routine report with no rain in it, this many minutes into the history.
+fn at(minute: Int) -> Report {
+  Report { station: "KBOS", unix_time: minute * 60, kind: "METAR", raw: "KBOS RMK AO2 SLP132" }
+}
+
+fn rain_in(reports: [Report], hour_count: Size) -> List<Depth?> {
+  readings(reports, Moment.epoch(), hour_count).rain
+}
+
+test "a report is read from the server's JSON" {
+  report = json.decode<Report>(
+    `{"icaoId":"KBOS","obsTime":3240,"temp":17.2,"wdir":"VRB","visib":"10+","wxString":"-RA",`
+      + `"precip":0.12,"pcp6hr":null,"metarType":"METAR","rawOb":"KBOS -RA RMK AO2 P0012"}`
+  )
+  expect readings([report], Moment.epoch(), 1) == Readings { rain: [3048], temperature: [17.2] }
+}
+
+test "a report with no rain is a dry hour, and a missing report isn't" {
+  expect rain_in([at(174), at(54)], 3) == [0, none, 0]
+}
+
+test "a missing or senseless amount isn't a dry hour" {
+  report = each(
+    Report { ..at(54), raw: "KBOS RMK AO2 PNO" },
+    Report { ..at(54), raw: "KBOS RMK AO2 P0000 PNO", rain_1h: 0.0 },
+    Report { ..at(54), raw: "EGLL NOSIG" },
+    Report { ..at(54), raw: none },
+    Report { ..at(54), weather: "+TSRA BR" },
+    Report { ..at(54), rain_1h: -9999.0 },
+    Report { ..at(54), rain_1h: 1e300 },
+    Report { ..at(54), unix_time: Int.max_value() },
+  )
+  expect rain_in([report], 1) == [none]
+}
+
+test "running totals within an hour count once, and don't stand for the whole hour" {
+  early = Report { ..at(35), rain_1h: 0.1 }
+  special = Report { ..at(47), kind: "SPECI", rain_1h: 0.2 }
+  routine = Report { ..at(55), rain_1h: 0.3 }
+  expect rain_in([routine, early, special, routine], 1) == [7620]
+  expect rain_in([early, special], 1) == [none]
+  expect rain_in([routine, at(45)], 1) == [7620]
+}
+
+test "longer totals recover the rain of missed hours" {
+  first = Report { ..at(54), rain_1h: 0.1 }
+  expect rain_in([first, Report { ..at(174), rain_3h: 0.3 }], 3) == [2540, 5080, 0]
+  expect rain_in([first, Report { ..at(354), rain_6h: 0.14 }], 6) == [2540, 254, 254, 254, 254, 0]
+
+  day = rain_in([first, Report { ..at(1434), rain_6h: 0.2, rain_24h: 1.0 }], 24)
+  expect rain.known_rain(day) == 25_400 and rain.known_rain(day[18..]) == 5080
+}
+
+test "rain that may be from outside the history is left out" {
+  reports = [
+    Report { ..at(-6), rain_1h: 1.0 },
+    Report { ..at(114), rain_6h: 1.0 },
+    Report { ..at(174), rain_3h: 1.0 },
+  ]
+  expect rain_in(reports, 2) == [none, 0]
+}
+
+test "a trace adds nothing" {
+  expect rain_in([Report { ..at(54), rain_1h: 0.005 }], 1) == [0]
+}
+
+test "a broken thermometer is no reading" {
+  expect readings([Report { ..at(54), celsius: 999.9 }], Moment.epoch(), 1).temperature == [none]
+}
+
+test "no report makes it panic" (reports: List<(Report, u8)>) {
+  timed =
+    reports.map(((report, hour)) => Report { ..report, kind: "METAR", unix_time: Int(hour) * 3600 })
+  expect rain_in(timed + reports.map(((report, _)) => report), 30).size == 30
+}
