@@ -1,0 +1,78 @@
+// The forecast server, and when it next expects rain.
+import error
+import json { Json }
+import web
+import ./advice { hours_between_visits }
+import ./drying { Celsius }
+import ./garden { Latitude, Longitude }
+import ./rain { Depth }
+
+pub type Percent = Int where 0 <= it <= 100
+
+// Rain or a chance that the server left out is 0 here, so that no bed waits for it.
+pub data Hour { temperature: Celsius, rain: Depth = 0, chance: Percent = 0 }
+
+// The first hour is the one that's under way.
+pub data Forecast { hours: List<Hour> } where hours.size >= hours_between_visits
+
+// Rain is worth waiting for if hours with this chance bring this much of it within a day.
+const likely_chance = 60
+const useful_rain = 5000
+
+spec fn is_rainy_before(hours: [Hour], end: Int) -> Bool {
+  hours[max(end - 24, 0)..end].sum(hour => if hour.chance >= 60 { hour.rain } else { 0 }) >= 5000
+}
+
+// Counts the hours until a useful rain will have fallen, and not just begun.
+pub fn Forecast.hours_until_rain(self) -> Size? {
+  claim if result is some(end) { end <= @hours.size and is_rainy_before(@hours, end) }
+  claim every end in 0..(result else (@hours.size + 1)) { not is_rainy_before(@hours, end) }
+
+  for end in 0..@hours.size + 1 {
+    last_day = @hours[max(end - 24, 0)..end]
+    if last_day.sum(hour => hour.likely_rain()) >= useful_rain { return end }
+  }
+
+  none
+}
+
+fn Hour.likely_rain(self) -> Depth {
+  if @chance >= likely_chance { @rain } else { 0 }
+}
+
+type Millimeters = F64 where 0.0 <= it <= 1000.0
+
+// Each column has an item for each time, and its rain is for the hour that ends then.
+data Columns {
+  time: List<Int>,
+  temperature_2m: List<Celsius?>,
+  precipitation: List<Millimeters?>,
+  precipitation_probability: List<Percent?>,
+}
+  where time.size == temperature_2m.size == precipitation.size == precipitation_probability.size,
+    "its columns differ in length"
+
+data Reply is Json { hourly: Columns }
+
+// Returns the forecast for about a week from `start`, which is on the hour.
+pub fn fetch(api: web.Client, latitude: Latitude, longitude: Longitude, start: Moment) -> Forecast {
+  columns = "temperature_2m,precipitation,precipitation_probability"
+  reply = api.get_json<Reply>(
+    "/v1/forecast?latitude={latitude}&longitude={longitude}&hourly={columns}&timeformat=unixtime"
+  )
+  reply.hourly.forecast_from(start)
+    else fail error.other("it doesn't cover the next {hours_between_visits} hours")
+}
+
+// A forecast stops at its first gap, since nobody could say whether a bed lasts beyond that.
+fn Columns.forecast_from(self, start: Moment) -> Forecast? {
+  var hours = List<Hour>()
+  for row, end in @time {
+    if end != start.seconds() + 3600 * (hours.size + 1) { continue }
+    temperature = @temperature_2m[row] else break
+    depth = ((@precipitation[row] else 0.0) * 1000.0).round().to_int() else panic("it's in range")
+    hours.push(Hour { temperature, rain: depth, chance: @precipitation_probability[row] else 0 })
+  }
+
+  if hours.size >= hours_between_visits { Forecast { hours } } else { none }
+}
