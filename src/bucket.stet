@@ -27,18 +27,23 @@ pub fn Bucket.fill(edit self, depth: Depth) {
   @level += min(depth, @room())
 }
 
-// A crop takes all that it wants until the bed is half empty, and then less in proportion.
+// A crop takes all that it wants until the bed is half empty, and then less in proportion. The loss
+// is rounded up, so that rounding never makes a bed look wetter.
 pub spec fn level_after_drying(capacity: Capacity, level: Int, demand: Int) -> Int {
   half = capacity / 2
-  max(level - demand * min(level, half) / half, 0)
+  if level >= half { max(level - demand, 0) } else { level * max(half - demand, 0) / half }
 }
 
 pub fn Bucket.dry(edit self, demand: Depth) {
   claim @capacity == old @capacity and @level == level_after_drying(@capacity, old @level, demand)
   claim @level <= old @level
 
-  loss = if @reserve() >= 0 { demand } else { demand * @level / @thirst_line() }
-  @level -= min(loss, @level)
+  half = @thirst_line()
+  @level = if @level >= half {
+    max(@level - demand, 0)
+  } else {
+    @level * max(half - demand, 0) / half
+  }
 }
 
 pub proof fn wetter_stays_wetter(capacity: Capacity, drier: Int, wetter: Int, demand: Depth) {

@@ -5,6 +5,7 @@ import web
 import ./advice { hours_between_visits }
 import ./drying { Celsius }
 import ./garden { Latitude, Longitude }
+import ./history { History }
 import ./rain { Depth }
 
 pub type Percent = Int where 0 <= it <= 100
@@ -13,7 +14,14 @@ pub type Percent = Int where 0 <= it <= 100
 pub data Hour { temperature: Celsius, rain: Depth = 0, chance: Percent = 0 }
 
 // The first hour is the one that's under way.
-pub data Forecast { hours: List<Hour> } where hours.size >= hours_between_visits
+pub data Forecast { hours: List<Hour>, is_guess: Bool = false }
+  where hours.size >= hours_between_visits
+
+// Stands in for a forecast that can't be had: a day as warm as the last one, with no rain.
+pub fn guess(past: History) -> Forecast {
+  last_day = past.temperature.last_items(hours_between_visits)
+  Forecast { hours: last_day.map(temperature => Hour { temperature }), is_guess: true }
+}
 
 // Rain is worth waiting for if hours with this chance bring this much of it within a day.
 const likely_chance = 60

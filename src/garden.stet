@@ -82,8 +82,14 @@ pub fn Watering.moment(self, local: zone.Zone) -> Moment {
   }
 }
 
+pub fn Bed.is_watered_after(self, now: Moment, local: zone.Zone) -> Bool {
+  @watered.any(watering => watering.moment(local) > now)
+}
+
 // A watering can, and the bed that it's poured over.
 pub data Can { liters: Measure, area_m2: Measure }
+
+pub fn Garden.can_for(self, bed: Bed) -> Can { Can { liters: @can_liters, area_m2: bed.area_m2 } }
 
 // A liter on a square meter is a millimeter deep.
 pub spec fn depth_of(can: Can, cans: Int) -> Int {

@@ -10,9 +10,11 @@ import system
 import tasks
 import web
 import zone
+import ./forecast { Forecast }
 import ./garden { Garden }
-import ./history
+import ./history { History }
 import ./metar { Readings }
+import ./plan
 import ./stations { Stations }
 import ./summary
 
@@ -27,14 +29,22 @@ Options is cli.Cli { garden as "GARDEN" }
 type Failure = bad_input(LogLine) | no_advice(LogLine)
 
 // What the gardener has told us, by her file and her settings.
-data Setup { garden: Garden, local: zone.Zone, stations: Stations }
+data Setup { yard: Garden, local: zone.Zone, stations: Stations, forecaster: web.Client }
 
-fn read_setup(file: Path) -> Setup {
-  stations_url = settings.url("STATIONS_URL") else fail error.bad_request("STATIONS_URL isn't set")
+fn read_setup(file: Path, now: Moment) -> Setup {
+  stations_url = settings.url("STATIONS_URL") else fail error.other("STATIONS_URL isn't set")
+  forecast_url = settings.url("FORECAST_URL") else fail error.other("FORECAST_URL isn't set")
+  yard = garden.parse(io.read(file))
+  local = zone.local(system.time_zone())
+  if yard.beds.first_where(bed => bed.is_watered_after(now, local)) is some(bed) {
+    fail error.other("a watering of {bed.name} is in the future")
+  }
+
   Setup {
-    garden: garden.parse(io.read(file)),
-    local: zone.local(system.time_zone()),
+    yard,
+    local,
     stations: Stations(client_for(stations_url)),
+    forecaster: client_for(forecast_url),
   }
 }
 
@@ -62,21 +72,38 @@ fn read_station(server: Stations, station: Str, start: Moment) -> (Text, Reading
   (station, metar.readings(reports, start, history.hour_count))
 }
 
+fn read_forecast(setup: Setup, past: History) -> Forecast {
+  forecast.fetch(setup.forecaster, setup.yard.latitude, setup.yard.longitude, past.end()) catch e {
+    Log.line("beds: can't get the forecast: {e}")
+    forecast.guess(past)
+  }
+}
+
 // Returns whether every source answered.
 fn run(file: Path) -> Bool {
-  setup = read_setup(file) catch e { fail Failure.bad_input("{e}") }
-  start = history.start_for(Clock.now())
-  names = setup.garden.stations
+  now = Clock.now()
+  setup = read_setup(file, now) catch e { fail Failure.bad_input("{e}") }
+  yard = setup.yard
+
+  start = history.start_for(now)
+  names = yard.stations
   answers = tasks.map(names, max_tasks: 4, name => read_station(setup.stations, name, start))
   heard = answers.filter_map(answer => answer)
   past = history.combine(start, heard.map(((_, readings)) => readings))
     else fail Failure.no_advice("no station has usable reports, so there's no advice")
 
-  io.write_stdout(summary.past_rain(past, heard.map(((name, _)) => name), setup.local)) catch e {
+  conditions = plan.Conditions { past, coming: read_forecast(setup, past), now, local: setup.local }
+  plans = yard.beds.map(bed => plan.for_bed(bed, yard, conditions))
+  sections = [
+    summary.past_rain(past, heard.map(((name, _)) => name), setup.local),
+    summary.next_rain(conditions),
+    summary.beds(yard.beds, plans, conditions),
+  ]
+  io.write_stdout(sections.join("\n")) catch e {
     fail Failure.no_advice("the output is incomplete: {e}")
   }
 
-  heard.size == names.size
+  heard.size == names.size and not conditions.coming.is_guess
 }
 
 fn main() -> u8 {

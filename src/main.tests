@@ -3,8 +3,8 @@
 import json
 import time
 import server/scenarios {
-  Behavior, CommandResult, FakeResponse, PeerRequest, Peers, peer_address, run_command, set_peer,
-  set_peer_behavior, write_file,
+  Behavior, CommandResult, FakeResponse, PeerRequest, Peers, peer_address, run_command,
+  set_peer_behavior, wait, write_file,
 }
 import ./metar { Report }
 
@@ -29,18 +29,28 @@ fn usual_reports(station: Str) -> List<Report> {
   reports
 }
 
-shared type Weather { reports: List<Report> = usual_reports("KAAA") + usual_reports("KBBB") }
+shared type Weather {
+  reports: List<Report> = usual_reports("KAAA") + usual_reports("KBBB"),
+  rain_in: Int? = 72,
+}
 
 fn Weather.lose(edit self, station: Str, hours_ago: Int) {
   lost = routine(station, hours_ago).unix_time
   @reports.retain(report => report.station != station or report.unix_time != lost)
 }
 
+fn Weather.expect_rain(edit self, hours: Int?) { @rain_in = hours }
+
 Weather is Peers {
   fn respond(edit self, request: PeerRequest) -> FakeResponse {
     match request.route {
       ["GET", "api", "data", "metar"] if request.peer == "stations" =>
         page_of(@reports, request.query)
+      ["GET", "v1", "forecast"] if request.peer == "forecast" => {
+        expect request.query["latitude"] == "30.25" and request.query["longitude"] == "-90.5"
+        expect request.query["timeformat"] == "unixtime"
+        FakeResponse { body: forecast_with(@rain_in) }
+      }
       else => FakeResponse { status: 404 }
     }
   }
@@ -59,17 +69,30 @@ fn page_of(reports: [Report], query: Map<Text, Text>) -> FakeResponse {
   }
 }
 
+// A week from last midnight, with 8 mm of rain that's over `rain_in` hours from now.
+fn forecast_with(rain_in: Int?) -> Text {
+  hours = List.filled_by(168, hour => hour - 9)
+  hourly = json.object()
+    .put("time", hours.map(hour => nine_o_clock + hour * 3600))
+    .put("temperature_2m", hours.map(_ => 25))
+    .put("precipitation", hours.map(hour => if hour == rain_in { 8 } else { 0 }))
+    .put("precipitation_probability", hours.map(hour => if hour == rain_in { 80 } else { 5 }))
+    .finish()
+  "\{\"hourly\": {hourly}\}"
+}
+
 with Peers = Weather {}
 
 // ## Running the tool
 
-const garden_file =
-  `{"latitude": 30, "longitude": -90, "can_liters": 10, "stations": ["KAAA", "KBBB"], "beds": [`
-    + `{"name": "Tomatoes", "crop": "tomato", "planted": "2026-12-01", "soil": "loam", "area_m2": 2}`
-    + `]}`
+const garden_file: [u8] = embed "../test/garden.json"
 
-fn with_servers(scene: fn()) {
-  variables: [Str] = ["STATIONS_URL={peer_address("stations")}"]
+fn with_servers(time_zone: Str = "UTC", scene: fn()) {
+  variables: [Str] = [
+    "STATIONS_URL={peer_address("stations")}",
+    "FORECAST_URL={peer_address("forecast")}",
+    "TZ={time_zone}",
+  ]
   scenarios.run(
     main,
     autostart: false,
@@ -92,6 +115,24 @@ const usual_rain = """
 
   """
 
+// These figures were worked out separately, in floating point.
+test "each bed is told how many cans it needs, or that it can wait" {
+  expected = """
+    {usual_rain}
+    Rain is likely by Thu 4 Mar 09:00.
+
+    Bed       Moisture  Advice
+    Tomatoes       27%  water now: 5 cans
+    Peas           85%  can wait for the rain
+    Salad          70%  can wait until Tue 2 Mar 12:00, then 2 cans
+    Beans               not planted until 2027-03-02
+
+    """
+  with_servers(() => {
+    expect run_command("garden.json") == CommandResult { stdout: expected }
+  })
+}
+
 test "a shower that two stations each report three times counts once" {
   with_servers(() => {
     expect run_command("garden.json").stdout.starts_with(usual_rain)
@@ -105,11 +146,65 @@ test "a neighbor stands in for a station that missed the shower" {
   })
 }
 
-test "an hour that every station missed is unknown" {
+test "an hour that every station missed is unknown, and leaves a dry bed in doubt" {
   with_servers(() => {
     Peers.lose("KAAA", 2)
     Peers.lose("KBBB", 2)
-    expect run_command("garden.json").stdout.contains("  Mon 1 Mar   0.0 mm, and 1 hour unknown\n")
+    printed = run_command("garden.json").stdout
+    expect printed.contains("  Mon 1 Mar   0.0 mm, and 1 hour unknown\n")
+    expect printed.contains("Tomatoes    27-99%  feel the soil: 5 cans now, unless")
+    expect printed.contains("Peas        85-99%  can wait for the rain\n")
+  })
+}
+
+test "the peas wait for rain up to the hour that they last, and no longer" {
+  with_servers(() => {
+    Peers.expect_rain(101)
+    expect run_command("garden.json").stdout.contains("85%  can wait for the rain\n")
+    Peers.expect_rain(102)
+    expect run_command("garden.json").stdout.contains("until Fri 5 Mar 14:00, then 1 can\n")
+  })
+}
+
+test "with no rain coming, a thirsty bed is filled" {
+  with_servers(() => {
+    Peers.expect_rain(none)
+    printed = run_command("garden.json").stdout
+    expect printed.contains("No useful rain is likely by Sun 7 Mar 23:00.\n")
+    expect printed.contains("27%  water now: 8 cans\n")
+  })
+}
+
+test "with no forecast, there's still advice, and no bed waits for rain" {
+  with_servers(() => {
+    set_peer_behavior(
+      "forecast",
+      each(Behavior { response: :status(503) }, Behavior { body: "[]" }, Behavior { delay: 1m }),
+    )
+    outcome = run_command("garden.json")
+    expect outcome.exit_code == 1 and outcome.stderr.contains("beds: can't get the forecast: ")
+    expect outcome.stdout.contains("There's no forecast, so no bed waits for rain.\n")
+    expect outcome.stdout.contains("27%  water now: 8 cans\n")
+    expect outcome.stdout.contains("85%  can wait until at least Tue 2 Mar 09:00\n")
+  })
+}
+
+test "a watering counts at once, at local time, and one in the future is refused" {
+  with_servers(time_zone: "CST6", () => {
+    watering = `[{"on": "2027-03-01", "at": "03:10", "cans": 5}]`
+    expect run_with_edit("[]", watering)
+      == CommandResult { exit_code: 2, stderr: "beds: a watering of Tomatoes is in the future\n" }
+    wait(15m)
+    printed = run_with_edit("[]", watering).stdout
+    expect printed.contains("Tomatoes       76%  can wait for the rain\n")
+    expect printed.contains("Rain is likely by Thu 4 Mar 03:00.\n")
+  })
+}
+
+test "a watering from before the history changes nothing" {
+  with_servers(() => {
+    watering = `[{"on": "2027-02-15", "at": "08:30", "cans": 5}]`
+    expect run_with_edit("[]", watering) == run_command("garden.json")
   })
 }
 
@@ -151,5 +246,17 @@ test "a missing setting is named" {
   scenarios.run(main, autostart: false, () => {
     expect run_command("garden.json")
       == CommandResult { exit_code: 2, stderr: "beds: STATIONS_URL isn't set\n" }
+  })
+}
+
+test "whatever fails, the shower isn't counted twice and the thirsty bed doesn't wait" {
+  set_time_limit(120s)
+  with_servers(() => {
+    // A clock that jumps looks like a run at another time, which rightly has other figures.
+    outcome = simulate(except: [:clock_jump], () => run_command("garden.json"))
+    if outcome.exit_code > 1 { return }
+    expect outcome.stdout.contains(": 12.7 mm\n  Sat 27 Feb  12.7 mm\n")
+    cans = if outcome.stdout.contains("There's no forecast") { 8 } else { 5 }
+    expect outcome.stdout.contains("27%  water now: {cans} cans\n")
   })
 }

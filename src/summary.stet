@@ -1,7 +1,11 @@
 // Words the results for the gardener.
 import unicode
 import zone { Zone }
+import ./advice { Advice }
+import ./garden { Bed }
 import ./history { History }
+import ./moisture { Moisture }
+import ./plan { Conditions, Plan }
 import ./rain { Depth }
 
 // Lists the days that had rain, or may have.
@@ -26,4 +30,57 @@ fn amount(hours: [Depth?]) -> Text {
   if gaps == 0 { return known }
   unknown = "{gaps.with_noun("hour", "hours")} unknown"
   if gaps == hours.size { unknown } else { "{known}, and {unknown}" }
+}
+
+pub fn next_rain(conditions: Conditions) -> Text {
+  if conditions.coming.is_guess { return "There's no forecast, so no bed waits for rain.\n" }
+  match conditions.coming.hours_until_rain() {
+    some(hours) => "Rain is likely by {time_in(hours, conditions)}.\n"
+    none => "No useful rain is likely by {forecast_end(conditions)}.\n"
+  }
+}
+
+// There's a plan for each bed that's planted.
+pub fn beds(all_beds: [Bed], plans: [Plan?], conditions: Conditions) -> Text {
+  require plans.size == all_beds.size
+
+  var rows: List<List<Text>> = [["Bed", "Moisture", "Advice"]]
+  for at, bed in all_beds {
+    rows.push(match plans[at] {
+      some(planned) => [
+        bed.name,
+        fullness(planned.moisture),
+        instruction(planned.advice, conditions),
+      ]
+      none => [bed.name, "", "not planted until {bed.planted}"]
+    })
+  }
+
+  unicode.format_table(rows, [:left, :right])
+}
+
+fn fullness(soil: Moisture) -> Text {
+  least = soil.driest.level * 100 / soil.driest.capacity
+  most = soil.wettest.level * 100 / soil.wettest.capacity
+  if least == most { "{least}%" } else { "{least}-{most}%" }
+}
+
+fn instruction(given: Advice, conditions: Conditions) -> Text {
+  match given {
+    :water(count) => "water now: {cans(count)}"
+    :check_soil(count) => "feel the soil: {cans(count)} now, unless unreported rain has wet it"
+    :water_later(hours, count) => "can wait until {time_in(hours, conditions)}, then {cans(count)}"
+    :wait_for_rain => "can wait for the rain"
+    :has_enough => "can wait until at least {forecast_end(conditions)}"
+  }
+}
+
+fn cans(count: Int) -> Text { count.with_noun("can", "cans") }
+
+fn forecast_end(conditions: Conditions) -> Text {
+  time_in(conditions.coming.hours.size, conditions)
+}
+
+fn time_in(hours: Int, conditions: Conditions) -> Text {
+  conditions.local.format("%a %-d %b %H:%M", conditions.past.end() + 1h * hours)
 }
