@@ -63,7 +63,7 @@ pub data Garden {
   latitude: Latitude,
   longitude: Longitude,
   can_liters: Measure,
-  stations: List<StationId> = [],  // nearest first
+  stations: List<StationId> = [],  // nearest first, or empty to have them looked up
   beds: List<Bed>,
 }
 

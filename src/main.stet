@@ -57,6 +57,23 @@ fn client_for(url: Url) -> web.Client {
   }
 }
 
+// The stations that she listed, or else the nearest ones.
+fn station_names(setup: Setup) -> List<Text> {
+  yard = setup.yard
+  if not yard.stations.is_empty() { return yard.stations.map(name => "{name}") }
+  names = setup.stations.near(yard.latitude, yard.longitude) catch e {
+    fail Failure.no_advice("can't look for nearby stations: {e}")
+  }
+
+  if names.is_empty() {
+    fail Failure.no_advice(
+      "no rain gauge is reporting within {stations.nearby_km} km, so list stations in the garden's file"
+    )
+  }
+
+  names
+}
+
 // Returns none, and says why, if the station is no help. The others may still be enough.
 fn read_station(server: Stations, station: Str, start: Moment) -> (Text, Readings)? {
   reports = server.reports(station, start, start + 1h * history.hour_count) catch e {
@@ -86,7 +103,7 @@ fn run(file: Path) -> Bool {
   yard = setup.yard
 
   start = history.start_for(now)
-  names = yard.stations
+  names = station_names(setup)
   answers = tasks.map(names, max_tasks: 4, name => read_station(setup.stations, name, start))
   heard = answers.filter_map(answer => answer)
   past = history.combine(start, heard.map(((_, readings)) => readings))

@@ -39,6 +39,11 @@ fn Weather.lose(edit self, station: Str, hours_ago: Int) {
   @reports.retain(report => report.station != station or report.unix_time != lost)
 }
 
+// Adds a report that says where a station is, so that a search can find it.
+fn Weather.place(edit self, station: Str, latitude: F64, longitude: F64, raw: Str = "RMK AO2") {
+  @reports.push(Report { ..routine(station, 0), latitude, longitude, raw })
+}
+
 fn Weather.expect_rain(edit self, hours: Int?) { @rain_in = hours }
 
 Weather is Peers {
@@ -57,6 +62,11 @@ Weather is Peers {
 }
 
 fn page_of(reports: [Report], query: Map<Text, Text>) -> FakeResponse {
+  if query.get("bbox") is some(area) {
+    expect area == "29.800,-91.021,30.700,-89.979"
+    return FakeResponse { body: json.encode(reports.filter(report => report.latitude is not none)) }
+  }
+
   until = (time.parse(query["date"]) else return FakeResponse { status: 400 }).seconds()
   hours = query["hours"].to_int() else return FakeResponse { status: 400 }
   page = reports.filter(
@@ -205,6 +215,28 @@ test "a watering from before the history changes nothing" {
   with_servers(() => {
     watering = `[{"on": "2027-02-15", "at": "08:30", "cans": 5}]`
     expect run_with_edit("[]", watering) == run_command("garden.json")
+  })
+}
+
+test "if she lists no stations, the three nearest working gauges are used" {
+  with_servers(() => {
+    Peers.place("KDDD", 30.6, -90.5)
+    Peers.place("KAAA", 30.45, -90.5)
+    Peers.place("KAAA", 30.45, -90.5)
+    Peers.place("KBBB", 30.25, -90.72)  // A degree is shorter from east to west.
+    Peers.place("KCCC", 30.0, -90.5)
+    Peers.place("KEEE", 30.25, -90.5, raw: "RMK AO2 PNO")
+    outcome = run_with_edit(`"KAAA", "KBBB"`, "")
+    expect outcome.exit_code == 0 and outcome.stdout.contains("from KBBB, KAAA, KCCC: 12.7 mm\n")
+  })
+}
+
+test "a distant station isn't taken for a nearby one" {
+  with_servers(() => {
+    Peers.place("KAAA", 30.65, -91.0)
+    outcome = run_with_edit(`"KAAA", "KBBB"`, "")
+    expect outcome.exit_code == 3
+      and outcome.stderr.contains("no rain gauge is reporting within 50 km")
   })
 }
 

@@ -7,6 +7,8 @@ import ./rain { Depth, Total }
 pub data Report {
   station: Text,
   unix_time: Int,
+  latitude: F64? = none,
+  longitude: F64? = none,
   kind: Text? = none,
   raw: Text? = none,
   weather: Text? = none,
@@ -20,6 +22,8 @@ pub data Report {
 pub Report is Json {
   station as "icaoId"
   unix_time as "obsTime"
+  latitude as "lat"
+  longitude as "lon"
   kind as "metarType"
   raw as "rawOb"
   weather as "wxString"
