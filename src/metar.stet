@@ -46,15 +46,29 @@ pub fn readings(reports: [Report], start: Moment, hour_count: Size) -> Readings 
     }
   }
 
-  var totals = List<Total>()
-  for hour, closers in closing { totals.append(totals_ending(hour + 1, closers)) }
-
   Readings {
-    rain: rain.untangle(totals, hour_count),
+    rain: hourly_rain(closing),
     temperature: closing.map(
       closers => closers.filter_map(report => Celsius.of(try report.celsius)).max()
     ),
   }
+}
+
+// `closing` has the reports that were made at the end of each hour.
+fn hourly_rain(closing: [List<Report>]) -> List<Depth?> {
+  var stated = List<Total>(), implied = List<Total>()
+  for hour, reports in closing {
+    stated.append(totals_ending(hour + 1, reports))
+    if not reports.is_empty() and reports.all(report => report.implies_dry_hour()) {
+      implied.push(Total { start: hour, end: hour + 1, depth: 0 })
+    }
+  }
+
+  // If a total has rain that fits nowhere, then a blank amount within it was missing, and not dry.
+  draft = rain.untangle(stated + implied, closing.size)
+  unplaced = stated.filter(total => total.remainder(draft) > 0)
+  implied.retain(dry => not unplaced.any(total => total.covers(dry.start)))
+  rain.untangle(stated + implied, closing.size)
 }
 
 // A gauge is emptied at the routine report, just before the hour. Any other report has a running
@@ -72,7 +86,7 @@ fn totals_ending(end: Size, reports: [Report]) -> List<Total> {
   latest = reports.map(report => report.unix_time).max()
   for report in reports {
     // An earlier report only saw a part of the hour.
-    last_hour = if report.unix_time == latest { report.last_hour() } else { none }
+    last_hour = if report.unix_time == latest { report.caught(report.rain_1h) } else { none }
     periods = [
       (1, last_hour),
       (3, report.caught(report.rain_3h)),
@@ -91,8 +105,8 @@ fn totals_ending(end: Size, reports: [Report]) -> List<Total> {
 
 // A station says that an hour was dry by leaving the amount out. That only counts if it has a
 // working gauge, and doesn't also say that something is falling.
-fn Report.last_hour(self) -> Depth? {
-  if @rain_1h is none and @has_working_gauge() and not @is_wet() { 0 } else { @caught(@rain_1h) }
+fn Report.implies_dry_hour(self) -> Bool {
+  @rain_1h is none and @has_working_gauge() and not @is_wet()
 }
 
 // More than any day's rain on record.

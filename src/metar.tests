@@ -33,6 +33,12 @@ test "a missing or senseless amount isn't a dry hour" {
   expect rain_in([report], 1) == [none]
 }
 
+test "a blank amount isn't a dry hour if a total or a correction says that it rained" {
+  expect rain_in([at(54), at(114), Report { ..at(174), rain_3h: 0.03 }, at(234)], 4)
+    == [254, 254, 254, 0]
+  expect rain_in([at(54), Report { ..at(54), rain_1h: 0.1 }], 1) == [2540]
+}
+
 test "running totals within an hour count once, and don't stand for the whole hour" {
   early = Report { ..at(35), rain_1h: 0.1 }
   special = Report { ..at(47), kind: "SPECI", rain_1h: 0.2 }

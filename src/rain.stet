@@ -6,7 +6,7 @@ pub type Depth = Int where it >= 0
 // A gauge caught `depth` in the hours `start..end` of the history.
 pub data Total { start: Size, end: Size, depth: Depth } where start < end
 
-fn Total.covers(self, hour: Int) -> Bool { @start <= hour < @end }
+pub fn Total.covers(self, hour: Int) -> Bool { @start <= hour < @end }
 
 // The rain that a history has counted in `start..end`. In a history, none is an hour that nobody
 // reported, and 0 is a dry one.
@@ -18,7 +18,9 @@ spec fn counted(history: [Depth?], start: Int, end: Int) -> Int {
 pub fn known_rain(hours: [Depth?]) -> Int { hours.sum(hour => hour else 0) }
 
 // The part of a total that the history doesn't have yet.
-fn Total.remainder(self, history: [Depth?]) -> Int { @depth - known_rain(history[@start..@end]) }
+pub fn Total.remainder(self, history: [Depth?]) -> Int {
+  @depth - known_rain(history[@start..@end])
+}
 
 // No period has more rain in the history than the gauge caught in it.
 spec fn is_within(history: [Depth?], totals: [Total]) -> Bool {
