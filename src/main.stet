@@ -58,9 +58,9 @@ fn client_for(url: Url) -> web.Client {
 }
 
 // The stations that she listed, or else the nearest ones.
-fn station_names(setup: Setup) -> List<Text> {
+fn station_names(setup: Setup) -> List<garden.StationId> {
   yard = setup.yard
-  if not yard.stations.is_empty() { return yard.stations.map(name => "{name}") }
+  if not yard.stations.is_empty() { return yard.stations }
   names = setup.stations.near(yard.latitude, yard.longitude) catch e {
     fail Failure.no_advice("can't look for nearby stations: {e}")
   }

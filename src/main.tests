@@ -225,6 +225,7 @@ test "if she lists no stations, the three nearest working gauges are used" {
     Peers.place("KAAA", 30.45, -90.5)
     Peers.place("KBBB", 30.25, -90.72)  // A degree is shorter from east to west.
     Peers.place("KCCC", 30.0, -90.5)
+    Peers.place("\u{1b}[2J", 30.25, -90.5)
     Peers.place("KEEE", 30.25, -90.5, raw: "RMK AO2 PNO")
     outcome = run_with_edit(`"KAAA", "KBBB"`, "")
     expect outcome.exit_code == 0 and outcome.stdout.contains("from KBBB, KAAA, KCCC: 12.7 mm\n")

@@ -2,7 +2,7 @@
 import tasks
 import web
 import zone
-import ./garden { Latitude, Longitude }
+import ./garden { Latitude, Longitude, StationId }
 import ./metar { Report }
 
 pub type Stations { api: web.Client }
@@ -14,19 +14,20 @@ const nearby_count = 3
 const km_per_degree = 111.2
 
 // Names the nearest stations that have lately reported with a working gauge, nearest first.
-pub fn Stations.near(self, latitude: Latitude, longitude: Longitude) -> List<Text> {
+pub fn Stations.near(self, latitude: Latitude, longitude: Longitude) -> List<StationId> {
   // Over this distance, the ground is as good as flat.
   km_per_degree_east = km_per_degree * latitude.to_radians().cos()
   (south, north) = span(latitude, nearby_km / km_per_degree, 90.0)
   (west, east) = span(longitude, nearby_km / km_per_degree_east, 180.0)
 
-  var distances = Map<Text, F64>()
+  var distances = Map<StationId, F64>()
   for report in @fetch("/api/data/metar?format=json&bbox={south},{west},{north},{east}&hours=3") {
+    station = StationId.of(report.station) else continue  // It will be printed.
     (some(there_north), some(there_east)) = (report.latitude, report.longitude) else continue
     km = ((there_north - latitude) * km_per_degree).hypot(
       (there_east - longitude) * km_per_degree_east
     )
-    if km <= nearby_km and report.has_working_gauge() { distances[report.station] = km }
+    if km <= nearby_km and report.has_working_gauge() { distances[station] = km }
   }
 
   copy distances.keys().sorted_by(name => (distances[name], name[..])).first_items(nearby_count)
