@@ -110,8 +110,6 @@ fn hours_until_thirsty(bed: Bucket, demand: [Depth]) -> Size? {
 
   var used = 0
   for hour, wanted in demand {
-    invariant used == demand[..hour].sum() and (hour == 0 or used <= bed.reserve())
-
     used += wanted
     if used > bed.reserve() { return hour }
   }

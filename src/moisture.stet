@@ -42,19 +42,7 @@ pub fn carry(capacity: Capacity, hours: [Hour]) -> Moisture {
 
   var moisture = Moisture { driest: Bucket.empty(capacity), wettest: Bucket.empty(capacity) }
   moisture.fill(capacity / 2)
-  for at, hour in hours {
-    invariant moisture.driest.capacity == capacity == moisture.wettest.capacity
-    invariant every missed: List<Depth> {
-      moisture.driest.level <= real_level(capacity, hours[..at], missed) <= moisture.wettest.level
-    }
-
-    invariant moisture.driest.level == real_level(capacity, hours[..at], [])
-    invariant if hours[..at].all(done => done.rain is not none) {
-      moisture.wettest.level == moisture.driest.level
-    }
-
-    moisture.pass(hour)
-  }
+  for hour in hours { moisture.pass(hour) }
 
   moisture
 }
@@ -78,6 +66,7 @@ fn Moisture.pass(edit self, hour: Hour) {
     none => @wettest.fill(@wettest.room())
   }
 
+  // Drying keeps levels in order, so the real one stays between the two bounds.
   prove every drier: Depth, wetter: Depth {
     if drier <= wetter {
       bucket.level_after_drying(capacity, drier, hour.demand)

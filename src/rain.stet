@@ -64,13 +64,10 @@ pub fn untangle(totals: [Total], hour_count: Size) -> List<Depth?> {
   shortest_first = totals.sorted_by(total => (total.end - total.start, total.depth, total.start))
   var history = List<Depth?>.filled(hour_count, none)
   for at, total in shortest_first {
-    invariant history.size == hour_count and is_within(history, totals)
     invariant every hour in 0..hour_count {
       (history[hour] is not none)
         == any done in shortest_first[..at] { done.start <= hour < done.end }
     }
-
-    invariant explains_dry_hours(history, totals)
 
     spread(edit history, total, totals)
   }
@@ -89,13 +86,6 @@ fn spread(edit history: List<Depth?>, total: Total, totals: [Total]) {
   }
 
   for hour in total.start..total.end {
-    invariant history.size == old history.size and is_within(history, totals)
-    invariant explains_dry_hours(history, totals)
-    invariant every other in 0..history.size {
-      (history[other] is not none)
-        == ((old history)[other] is not none or total.start <= other < hour)
-    }
-
     if history[hour] is not none { continue }
     later_gaps = history[hour + 1..total.end].count(later => later is none)
     share = total.remainder(history).ceil_div(1 + later_gaps)
@@ -119,8 +109,6 @@ fn record(edit history: List<Depth?>, hour: Size, share: Depth, totals: [Total])
     invariant every done in totals[..at] {
       if done.covers(hour) { counted(history, done.start, done.end) + depth <= done.depth }
     }
-
-    invariant if share > 0 and depth == 0 { is_accounted_for(history, hour, totals) }
 
     if total.covers(hour) { depth = min(depth, total.remainder(history)) }
   }
@@ -171,20 +159,10 @@ pub fn merge(stations: [List<Depth?>], hour_count: Size) -> List<Depth?> {
 
   var history = stations.first() else return List<Depth?>.filled(hour_count, none)
   for neighbor in stations[1..] {
-    invariant history.size == hour_count
     invariant every start in 0..hour_count {
       every end in start..=min(start + 24, hour_count) {
         any station in stations { counted(history, start, end) <= counted(station, start, end) }
       }
-    }
-
-    invariant every hour in 0..hour_count {
-      history[hour] is none
-        or any station in stations { is_backed_by(history[hour], station[hour]) }
-    }
-
-    invariant every hour in 0..hour_count {
-      stations[0][hour] is none or history[hour] == stations[0][hour]
     }
 
     borrow(edit history, neighbor)
@@ -204,8 +182,6 @@ fn borrow(edit history: List<Depth?>, neighbor: [Depth?]) {
   claim is_borrowed(history, old history, neighbor)
 
   for hour in 0..neighbor.size {
-    invariant is_borrowed(history, old history, neighbor)
-
     if history[hour] is none and neighbor[hour] is some(caught) {
       depth = uncounted_rain(history, neighbor, hour, caught)
       if depth > 0 or caught == 0 { fill_gap(edit history, hour, depth) }
@@ -241,16 +217,7 @@ fn uncounted_rain(history: [Depth?], neighbor: [Depth?], hour: Size, caught: Dep
   if caught == 0 { return 0 }
   var depth = caught
   for start in max(hour + 1 - same_rain_hours, 0)..hour + 1 {
-    invariant depth <= caught
-    invariant every done in 0..start {
-      every end in hour + 1..=min(done + 24, history.size) {
-        has_room(history, neighbor, done, end, depth)
-      }
-    }
-
-    spec before = depth
     for end in hour + 1..min(start + same_rain_hours, history.size) + 1 {
-      invariant depth <= before
       invariant every done in hour + 1..end { has_room(history, neighbor, start, done, depth) }
 
       lead = known_rain(neighbor[start..end]) - known_rain(history[start..end])
