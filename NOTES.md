@@ -10,3 +10,23 @@
 3. A bed never holds more than its capacity, or less than nothing.
 4. I'm told to wait for rain only if the bed can last until then.
 5. The cans that I'm told to carry fill the bed or see it through to the rain, and none is spare.
+
+## Other rules
+Rain
+- Only a routine report from the last 15 minutes of an hour counts. Others have running totals, which it repeats. So rain in the hour that's under way isn't seen yet.
+- A report with no amount means a dry hour only if its station has a working gauge, it names no falling rain or snow, and no longer total has rain left over.
+- A trace is no rain. An amount from a broken gauge, below 0 or above 100 inches is missing. Melted snow counts as rain when it falls.
+- What's left of a long total is spread evenly over its unreported hours. Where totals conflict, the smaller wins. One that began before the 14 days is ignored.
+- A farther station only fills a nearer one's gaps. If its rain could be a storm that's already counted within 24 hours, only the excess is added, and with no excess the hour stays unknown.
+- A station is left out if any page of its reports can't be had. A call is tried up to three times.
+
+Beds
+- A bed is thirsty below half full, and then dries more slowly.
+- Drying follows Oudin's formula. A crop's thirst grows evenly from half a lawn's at planting to its full rate.
+- An hour with no temperature counts as the warmest of the 14 days.
+- A watering with no time is at the start of its day. One in the future is refused, and one from before the 14 days is ignored.
+
+Advice
+- A bed needs water now if it has room, and will be thirsty within 24 hours and before the rain.
+- Rain is likely and useful once hours with a chance of 60% or more have brought 5 mm within 24 hours. A bed has to last until that much has fallen.
+- A forecast ends at its first missing hour or temperature. If it's shorter than 24 hours, or can't be had, the next day is taken to be rainless and as warm as the last.
