@@ -33,6 +33,17 @@ spec fn stays_half_full(bed: Bucket, demand: [Depth]) -> Bool {
   level_after(bed, demand) >= bed.capacity / 2
 }
 
+spec fn reaches_rain(bed: Bucket, outlook: Outlook) -> Bool {
+  outlook.rain_in is some(hours) and stays_half_full(bed, outlook.demand[..hours])
+}
+
+// The bed has room, and will be thirsty within a day and before the rain.
+spec fn needs_water_now(bed: Bucket, outlook: Outlook) -> Bool {
+  bed.level < bed.capacity
+    and not stays_half_full(bed, outlook.demand[..24])
+    and not reaches_rain(bed, outlook)
+}
+
 // If they're poured `delay` hours from now, these cans fill the bed or see it through to the rain.
 spec fn are_enough(cans: Int, can: Can, bed: Bucket, outlook: Outlook, delay: Int) -> Bool {
   water = bed.level + depth_of(can, cans)
@@ -52,8 +63,7 @@ pub fn advise(moisture: Moisture, outlook: Outlook, can: Can) -> Advice {
   spec driest = moisture.driest
 
   // Watering is postponed for rain if the bed can last until then, and only then.
-  claim (result is :wait_for_rain)
-    == (outlook.rain_in is some(hours) and stays_half_full(driest, outlook.demand[..hours]))
+  claim (result is :wait_for_rain) == reaches_rain(driest, outlook)
 
   // No other bed is left to go thirsty, and only a full one is put off for less than a day.
   claim if result is :has_enough { stays_half_full(driest, outlook.demand) }
@@ -73,8 +83,27 @@ pub fn advise(moisture: Moisture, outlook: Outlook, can: Can) -> Advice {
     are_just_enough(cans, can, driest, outlook, hours)
   }
 
-  // She's told outright to water only if no unreported rain could have kept the bed for a day.
-  claim if result is :water(_) { not stays_half_full(moisture.wettest, outlook.demand[..24]) }
+  // She's told to water if both ends of the range need it now, and to feel the soil if only the dry
+  // end does.
+  claim (result is :water(_))
+    == (needs_water_now(driest, outlook) and needs_water_now(moisture.wettest, outlook))
+  claim (result is :check_soil(_))
+    == (needs_water_now(driest, outlook) and not needs_water_now(moisture.wettest, outlook))
+
+  // She's never sent to feel a bed whose level is known, or one that's sure to last the day.
+  claim if result is :check_soil(_) {
+    moisture.wettest != driest and not stays_half_full(driest, outlook.demand[..24])
+  }
+
+  // She's never told outright to water a bed that unreported rain may have kept for a day, or until
+  // the rain, wherever in its range the bed really is.
+  claim every real: Bucket {
+    if result is :water(_)
+        and real.capacity == moisture.wettest.capacity
+        and real.level <= moisture.wettest.level {
+      not stays_half_full(real, outlook.demand[..24]) and not reaches_rain(real, outlook)
+    }
+  }
 
   bed = moisture.driest
   if lasts_until_rain(bed, outlook) { return :wait_for_rain }

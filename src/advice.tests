@@ -54,6 +54,16 @@ test "she's asked to check the soil only if an unreported hour could change the 
   expect advice_at(18_000, wettest: 20_000) == :has_enough
 }
 
+test "the wet end has to last the whole day, or reach the rain, to leave a doubt" {
+  expect advice_at(8000, wettest: 12_399) == :water(12)
+  expect advice_at(8000, wettest: 12_400) == :check_soil(12)
+  expect advice_at(8000, rain_in: 10, wettest: 10_999) == :water(3)
+}
+
+test "a bed that may be full isn't watered unseen, even if it won't last a day" {
+  expect advice_at(8000, wettest: 20_000, demand: 500) == :check_soil(12)
+}
+
 type RainIn = Int where 0 <= it <= 30
 
 test "every bed gets an answer, and a thirsty one gets water" (
