@@ -37,9 +37,10 @@ spec fn is_accounted_for(history: [Depth?], hour: Int, totals: [Total]) -> Bool 
   }
 }
 
-spec fn explains_dry_hours(history: [Depth?], totals: [Total]) -> Bool {
+// No hour that has a value could be given more rain without exceeding a total.
+spec fn is_filled_up(history: [Depth?], totals: [Total]) -> Bool {
   every hour in 0..history.size {
-    if history[hour] == 0 { is_accounted_for(history, hour, totals) }
+    if history[hour] is not none { is_accounted_for(history, hour, totals) }
   }
 }
 
@@ -58,8 +59,8 @@ pub fn untangle(totals: [Total], hour_count: Size) -> List<Depth?> {
     (result[hour] is not none) == any total in totals { total.start <= hour < total.end }
   }
 
-  // An hour is dry only if a total leaves no rain for it.
-  claim explains_dry_hours(result, totals)
+  // Rain is left out only if it fits nowhere, so an hour is dry only if a total leaves none for it.
+  claim is_filled_up(result, totals)
 
   shortest_first = totals.sorted_by(total => (total.end - total.start, total.depth, total.start))
   var history = List<Depth?>.filled(hour_count, none)
@@ -77,29 +78,74 @@ pub fn untangle(totals: [Total], hour_count: Size) -> List<Depth?> {
 
 // Shares a total's remainder among its hours that have no value yet.
 fn spread(edit history: List<Depth?>, total: Total, totals: [Total]) {
-  proved require totals.has(total) and is_within(history, totals)
-  proved require explains_dry_hours(history, totals)
-  claim history.size == old history.size and is_within(history, totals)
-  claim explains_dry_hours(history, totals)
-  claim every hour in 0..history.size {
-    (history[hour] is not none) == ((old history)[hour] is not none or total.covers(hour))
+  proved require totals.has(total) and is_within(history, totals) and is_filled_up(history, totals)
+  claim is_spread(history, old history, total)
+  claim is_within(history, totals) and is_filled_up(history, totals)
+
+  gaps = total.gaps(history)
+  for at, hour in gaps {
+    invariant adds_to(history, old history, gaps, totals)
+
+    record(edit history, hour, total.remainder(history).ceil_div(gaps.size - at), totals)
   }
 
-  for hour in total.start..total.end {
-    if history[hour] is not none { continue }
-    later_gaps = history[hour + 1..total.end].count(later => later is none)
-    share = total.remainder(history).ceil_div(1 + later_gaps)
-    record(edit history, hour, share, totals)
+  // Another total may have had no room for a later hour's share, which an earlier hour can take.
+  for at, hour in gaps {
+    invariant adds_to(history, old history, gaps, totals)
+    invariant every done in gaps[..at] { history[done] is not none }
+    invariant every done in gaps[..at] { is_accounted_for(history, done, totals) }
+
+    record(edit history, hour, total.remainder(history), totals)
+    prove is_accounted_for(history, hour, totals)
   }
 }
 
-// Gives an hour as much of `share` as every total that covers it has room for.
+fn Total.gaps(self, history: [Depth?]) -> List<Size> {
+  proved require @end <= history.size
+  claim every hour in result { @covers(hour) and history[hour] is none }
+  claim every hour in @start..@end { history[hour] is not none or result.has(hour) }
+
+  var gaps = List<Size>()
+  for hour in @start..@end {
+    if history[hour] is none { gaps.push(hour) }
+  }
+
+  gaps
+}
+
+// The total's gaps have been filled, and no other hour has changed.
+spec fn is_spread(after: [Depth?], before: [Depth?], total: Total) -> Bool {
+  after.size == before.size and every hour in 0..after.size {
+    if total.covers(hour) and before[hour] is none {
+      after[hour] is not none
+    } else {
+      after[hour] == before[hour]
+    }
+  }
+}
+
+// Only these hours have changed, and each total that was full still is.
+spec fn adds_to(after: [Depth?], before: [Depth?], hours: [Size], totals: [Total]) -> Bool {
+  after.size == before.size
+    and is_within(after, totals)
+    and every hour in 0..after.size { hours.has(hour) or after[hour] == before[hour] }
+    and every hour in 0..after.size {
+      if is_accounted_for(before, hour, totals) { is_accounted_for(after, hour, totals) }
+    }
+}
+
+// Adds to an hour as much of `share` as every total that covers it has room for.
 fn record(edit history: List<Depth?>, hour: Size, share: Depth, totals: [Total]) {
-  proved require hour < history.size and history[hour] is none and is_within(history, totals)
+  proved require hour < history.size and is_within(history, totals)
   claim history.size == old history.size and is_within(history, totals)
   claim history[hour] is not none
   claim every other in 0..history.size { other == hour or history[other] == (old history)[other] }
-  claim if share > 0 and history[hour] == 0 { is_accounted_for(history, hour, totals) }
+  claim every total in totals {
+    if total.covers(hour) and counted(old history, total.start, total.end) + share >= total.depth {
+      is_accounted_for(history, hour, totals)
+    }
+  }
+
   claim every other in 0..history.size {
     if is_accounted_for(old history, other, totals) { is_accounted_for(history, other, totals) }
   }
@@ -113,12 +159,20 @@ fn record(edit history: List<Depth?>, hour: Size, share: Depth, totals: [Total])
     if total.covers(hour) { depth = min(depth, total.remainder(history)) }
   }
 
-  fill_gap(edit history, hour, depth)
+  add_rain(edit history, hour, depth)
+  prove depth == share or is_accounted_for(history, hour, totals)
+  prove every total in totals {
+    if total.covers(hour) {
+      counted(history, total.start, total.end)
+        == counted(old history, total.start, total.end) + depth
+    }
+  }
 }
 
-fn fill_gap(edit history: List<Depth?>, hour: Size, depth: Depth) {
-  proved require hour < history.size and history[hour] is none
-  claim history == (old history).with_item_at(hour, depth)
+fn add_rain(edit history: List<Depth?>, hour: Size, depth: Depth) {
+  proved require hour < history.size
+  claim history.size == old history.size and history[hour] == ((old history)[hour] else 0) + depth
+  claim every other in 0..history.size { other == hour or history[other] == (old history)[other] }
   claim every start in 0..history.size {
     every end in start..=history.size {
       counted(history, start, end)
@@ -126,7 +180,7 @@ fn fill_gap(edit history: List<Depth?>, hour: Size, depth: Depth) {
     }
   }
 
-  history[hour] = depth
+  history[hour] = (history[hour] else 0) + depth
 }
 
 // Two stations may put the same rain this many hours apart, since a daily total doesn't say when it
@@ -184,7 +238,7 @@ fn borrow(edit history: List<Depth?>, neighbor: [Depth?]) {
   for hour in 0..neighbor.size {
     if history[hour] is none and neighbor[hour] is some(caught) {
       depth = uncounted_rain(history, neighbor, hour, caught)
-      if depth > 0 or caught == 0 { fill_gap(edit history, hour, depth) }
+      if depth > 0 or caught == 0 { add_rain(edit history, hour, depth) }
     }
   }
 }

@@ -24,6 +24,11 @@ test "totals that partly overlap share the rain between them" {
   expect untangle([total(0, 2, 60), total(1, 3, 100)], 3) == [30, 30, 70]
 }
 
+test "rain that a longer total rules out of one hour goes to another" {
+  expect untangle([total(0, 2, 60), total(1, 4, 0)], 4) == [60, 0, 0, 0]
+  expect untangle([total(0, 3, 90), total(2, 8, 6)], 8) == [54, 30, 6, 0, 0, 0, 0, 0]
+}
+
 test "where totals contradict each other, the smaller wins" {
   expect untangle([total(0, 1, 90), total(0, 1, 40)], 1) == [40]
   expect untangle([total(0, 1, 50), total(1, 2, 50), total(0, 2, 70)], 2) == [50, 20]
