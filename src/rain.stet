@@ -1,4 +1,5 @@
 // Turns overlapping rain totals into one history, with an entry for each hour.
+part proofs/rain
 
 // A depth of water, in micrometers.
 pub type Depth = Int where it >= 0
@@ -44,6 +45,20 @@ spec fn is_filled_up(history: [Depth?], totals: [Total]) -> Bool {
   }
 }
 
+// Any two periods are apart, or one is inside the other, as on a station's usual schedule.
+spec fn are_nested(totals: [Total]) -> Bool {
+  every a in totals {
+    every b in totals { not (a.start < b.start < a.end < b.end) }
+  }
+}
+
+// Each total is just what `fell` in its hours.
+spec fn are_true(totals: [Total], fell: [Depth?]) -> Bool {
+  every total in totals {
+    total.end <= fell.size and counted(fell, total.start, total.end) == total.depth
+  }
+}
+
 // Builds one station's history. Short totals go in first, since they say best when the rain fell.
 // A longer one adds only what they left out, spread evenly over the hours that they missed. Where
 // totals contradict each other, the smaller one wins.
@@ -62,15 +77,50 @@ pub fn untangle(totals: [Total], hour_count: Size) -> List<Depth?> {
   // Rain is left out only if it fits nowhere, so an hour is dry only if a total leaves none for it.
   claim is_filled_up(result, totals)
 
+  // If the gauge is right and keeps its schedule, every period has exactly the rain that fell in
+  // it.
+  claim every fell: List<Depth?> {
+    if fell.size == hour_count and are_nested(totals) and are_true(totals, fell) {
+      are_true(totals, result)
+    }
+  }
+
   shortest_first = totals.sorted_by(total => (total.end - total.start, total.depth, total.start))
   var history = List<Depth?>.filled(hour_count, none)
+  prove every fell: List<Depth?> {
+    if fell.size == hour_count { completed(history, fell) == fell }
+  }
+
   for at, total in shortest_first {
     invariant every hour in 0..hour_count {
       (history[hour] is not none)
         == any done in shortest_first[..at] { done.start <= hour < done.end }
     }
 
+    invariant every fell: List<Depth?> {
+      if fell.size == hour_count and are_nested(totals) and are_true(totals, fell) {
+        are_true(totals, completed(history, fell))
+      }
+    }
+
+    spec before = history
+    prove is_shortest_left(total, totals, before)
     spread(edit history, total, totals)
+    prove every fell: List<Depth?> {
+      if fell.size == hour_count and are_nested(totals) and are_true(totals, fell) {
+        are_true(totals, completed(history, fell))
+      }
+    } by {
+      spreading_keeps_totals_true(history, before, total, totals, fell)
+    }
+  }
+
+  prove every fell: List<Depth?> {
+    if fell.size == hour_count and are_nested(totals) and are_true(totals, fell) {
+      are_true(totals, history)
+    }
+  } by {
+    gapless_totals_are_true(history, totals, fell)
   }
 
   history

@@ -1,0 +1,129 @@
+// Why untangling loses no rain: at each step, filling the gaps that are left with what really fell
+// would give every total exactly.
+part of rain
+
+spec fn completed(history: [Depth?], fell: [Depth?]) -> [Depth?] {
+  opaque
+
+  claim result.size == history.size
+  claim every hour in 0..history.size {
+    result[hour]
+      == if history[hour] is none and hour < fell.size { fell[hour] } else { history[hour] }
+  }
+
+  range_list(0, history.size).map(hour => if history[hour] is none and hour < fell.size {
+    fell[hour]
+  } else {
+    history[hour]
+  })
+}
+
+// Every shorter total has been spread already.
+spec fn is_shortest_left(total: Total, totals: [Total], history: [Depth?]) -> Bool {
+  every other in totals {
+    if other.end - other.start < total.end - total.start {
+      other.end <= history.size
+        and every hour in other.start..other.end { history[hour] is not none }
+    }
+  }
+}
+
+proof fn counted_in_order(less: [Depth?], more: [Depth?], start: Int, end: Int) {
+  require 0 <= start <= end <= less.size == more.size
+  require every hour in start..end { (less[hour] else 0) <= (more[hour] else 0) }
+  claim counted(less, start, end) <= counted(more, start, end)
+}
+
+proof fn counted_alike(a: [Depth?], b: [Depth?], start: Int, end: Int) {
+  require 0 <= start <= end <= a.size == b.size
+  require every hour in start..end { a[hour] == b[hour] }
+  claim counted(a, start, end) == counted(b, start, end)
+}
+
+proof fn counted_in_parts(history: [Depth?], outer: Total, inner: Total) {
+  require outer.start <= inner.start and inner.end <= outer.end <= history.size
+  claim counted(history, outer.start, outer.end)
+    == counted(history, outer.start, inner.start)
+      + counted(history, inner.start, inner.end)
+      + counted(history, inner.end, outer.end)
+}
+
+// A total that has a gap can only be held back by one around it, which has room for all its rain.
+proof fn spreading_fills_total(
+  after: [Depth?],
+  before: [Depth?],
+  total: Total,
+  totals: [Total],
+  fell: [Depth?],
+) {
+  require fell.size == before.size and totals.has(total) and are_nested(totals)
+  require is_shortest_left(total, totals, before) and are_true(totals, completed(before, fell))
+  require is_spread(after, before, total)
+    and is_within(after, totals)
+    and is_filled_up(after, totals)
+  claim counted(after, total.start, total.end) == total.depth
+
+  world = completed(before, fell)
+  prove every gap in total.start..total.end {
+    every outer in totals {
+      if before[gap] is none
+          and outer.covers(gap)
+          and counted(after, outer.start, outer.end) == outer.depth {
+        counted(after, total.start, total.end) == total.depth
+      }
+    }
+  } by {
+    prove outer.start <= total.start and total.end <= outer.end
+    counted_in_parts(after, outer, total)
+    counted_in_parts(world, outer, total)
+    counted_in_order(after, world, outer.start, total.start)
+    counted_in_order(after, world, total.end, outer.end)
+  }
+
+  if every hour in total.start..total.end { before[hour] is not none } {
+    counted_alike(after, world, total.start, total.end)
+  }
+}
+
+proof fn spreading_keeps_totals_true(
+  after: [Depth?],
+  before: [Depth?],
+  total: Total,
+  totals: [Total],
+  fell: [Depth?],
+) {
+  require fell.size == before.size and totals.has(total) and are_nested(totals)
+  require is_shortest_left(total, totals, before) and are_true(totals, completed(before, fell))
+  require is_spread(after, before, total)
+    and is_within(after, totals)
+    and is_filled_up(after, totals)
+  claim are_true(totals, completed(after, fell))
+
+  was = completed(before, fell)
+  now = completed(after, fell)
+  spreading_fills_total(after, before, total, totals, fell)
+  counted_alike(now, after, total.start, total.end)
+  prove every other in totals { counted(now, other.start, other.end) == other.depth } by {
+    if other.start <= total.start and total.end <= other.end {
+      counted_in_parts(was, other, total)
+      counted_in_parts(now, other, total)
+      counted_alike(was, now, other.start, total.start)
+      counted_alike(was, now, total.end, other.end)
+    } else {
+      counted_alike(was, now, other.start, other.end)
+    }
+  }
+}
+
+proof fn gapless_totals_are_true(history: [Depth?], totals: [Total], fell: [Depth?]) {
+  require are_true(totals, completed(history, fell))
+  require every total in totals {
+    every hour in total.start..total.end { history[hour] is not none }
+  }
+
+  claim are_true(totals, history)
+
+  prove every total in totals { counted(history, total.start, total.end) == total.depth } by {
+    counted_alike(history, completed(history, fell), total.start, total.end)
+  }
+}
