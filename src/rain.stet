@@ -252,24 +252,30 @@ pub fn merge(stations: [List<Depth?>], hour_count: Size) -> List<Depth?> {
   }
 
   // An hour has a value only if a station has one, and is dry only if it was dry at a station.
-  claim every hour in 0..hour_count {
-    result[hour] is none or any station in stations { is_backed_by(result[hour], station[hour]) }
-  }
+  claim is_backed(result, stations)
 
   // All that the nearest station knows is kept.
   claim every hour in 0..hour_count {
     if stations.size > 0 and stations[0][hour] is not none { result[hour] == stations[0][hour] }
   }
 
+  // No station is passed over, unless a nearer one gave the hour its value.
+  claim are_heard(stations, result)
+
   var history = stations.first() else return List<Depth?>.filled(hour_count, none)
-  for neighbor in stations[1..] {
+  for at, neighbor in stations[1..] {
+    invariant are_heard(stations[..at + 1], history)
+    invariant is_backed(history, stations[..at + 1])
     invariant every start in 0..hour_count {
       every end in start..=min(start + 24, hour_count) {
         any station in stations { counted(history, start, end) <= counted(station, start, end) }
       }
     }
 
+    spec before = history
     borrow(edit history, neighbor)
+    proof next_is_heard(history, before, stations[..at + 1], neighbor)
+    prove stations[..at + 1] + [neighbor] == stations[..at + 2]
   }
 
   history
@@ -279,16 +285,92 @@ spec fn is_backed_by(merged: Depth?, reported: Depth?) -> Bool {
   merged is some(used) and reported is some(caught) and used <= caught and (used > 0 or caught == 0)
 }
 
+spec fn is_backed(history: [Depth?], stations: [List<Depth?>]) -> Bool {
+  every hour in 0..history.size {
+    history[hour] is none or any station in stations {
+      hour < station.size and is_backed_by(history[hour], station[hour])
+    }
+  }
+}
+
+spec fn are_heard(stations: [List<Depth?>], history: [Depth?]) -> Bool {
+  every at, station in stations {
+    station.size == history.size and every hour in 0..history.size {
+      is_heard(station, history, hour) or any nearer in 0..at {
+        stations[nearer].size == history.size
+          and is_backed_by(history[hour], stations[nearer][hour])
+      }
+    }
+  }
+}
+
+// The history has what this station reported for the hour, unless that's rain which it may have at
+// another hour.
+spec fn is_heard(station: [Depth?], history: [Depth?], hour: Int) -> Bool {
+  opaque
+  if not (0 <= hour < history.size == station.size) { return false }
+  if station[hour] is none or history[hour] == station[hour] { return true }
+
+  from_others = if is_backed_by(history[hour], station[hour]) { 0 } else { history[hour] else 0 }
+  station[hour] != 0 and is_level_with(history, station, hour, -from_others)
+}
+
+// In some period of up to a day around this hour, the history and `extra` have as much rain as the
+// station.
+spec fn is_level_with(history: [Depth?], station: [Depth?], hour: Int, extra: Int) -> Bool {
+  opaque
+  history.size == station.size and any start in 0..=hour {
+    any end in hour + 1..=min(start + 24, history.size) {
+      start <= end and counted(history, start, end) + extra >= counted(station, start, end)
+    }
+  }
+}
+
+// A neighbor that has all of the nearest station's hours, and agrees on them, is used in full.
+pub proof fn same_weather_fills_every_gap(nearest: List<Depth?>, neighbor: List<Depth?>) {
+  require nearest.size == neighbor.size
+  require every hour in 0..neighbor.size {
+    nearest[hour] is none or nearest[hour] == neighbor[hour]
+  }
+
+  claim merge([nearest, neighbor], neighbor.size) == neighbor
+
+  merged = merge([nearest, neighbor], neighbor.size)
+  prove every hour in 0..neighbor.size { (merged[hour] else 0) <= (neighbor[hour] else 0) }
+  prove every hour in 0..neighbor.size { merged[hour] == neighbor[hour] } by {
+    prove [nearest, neighbor][1] == neighbor
+    prove nearest[hour] is not none or is_heard(neighbor, merged, hour)
+    gain_shows(merged, neighbor, hour)
+  }
+}
+
 // Fills a history's gaps from a neighbor. If the neighbor's rain may all be in the history already,
 // at another hour, the gap stays: nobody said that the hour was dry.
 fn borrow(edit history: List<Depth?>, neighbor: [Depth?]) {
   proved require history.size == neighbor.size
   claim is_borrowed(history, old history, neighbor)
+  claim every hour in 0..history.size {
+    (old history)[hour] is not none or is_heard(neighbor, history, hour)
+  }
 
   for hour in 0..neighbor.size {
+    invariant is_borrowed(history, old history, neighbor)
+    invariant every later in hour..history.size { history[later] == (old history)[later] }
+    invariant every done in 0..hour {
+      (old history)[done] is not none or is_heard(neighbor, history, done)
+    }
+
+    spec before = history
     if history[hour] is none and neighbor[hour] is some(caught) {
       depth = uncounted_rain(history, neighbor, hour, caught)
       if depth > 0 or caught == 0 { add_rain(edit history, hour, depth) }
+      prove is_heard(neighbor, history, hour)
+    }
+
+    prove every done in 0..hour {
+      if is_heard(neighbor, before, done) { is_heard(neighbor, history, done) }
+    } by {
+      stays_heard(history, before, neighbor, done)
     }
   }
 }
@@ -318,14 +400,20 @@ fn uncounted_rain(history: [Depth?], neighbor: [Depth?], hour: Size, caught: Dep
     }
   }
 
+  claim result == caught or is_level_with(history, neighbor, hour, result)
+
   if caught == 0 { return 0 }
   var depth = caught
   for start in max(hour + 1 - same_rain_hours, 0)..hour + 1 {
+    invariant depth == caught or is_level_with(history, neighbor, hour, depth)
+
     for end in hour + 1..min(start + same_rain_hours, history.size) + 1 {
+      invariant depth == caught or is_level_with(history, neighbor, hour, depth)
       invariant every done in hour + 1..end { has_room(history, neighbor, start, done, depth) }
 
       lead = known_rain(neighbor[start..end]) - known_rain(history[start..end])
       depth = min(depth, max(lead, 0))
+      proof if depth == max(lead, 0) { period_is_level(history, neighbor, hour, depth, start, end) }
     }
   }
 

@@ -1,6 +1,9 @@
-// Why untangling loses no rain: at each step, filling the gaps that are left with what really fell
-// would give every total exactly.
+// Why untangling and merging lose no rain.
 part of rain
+
+// ## Untangling
+// At each step, filling the gaps that are left with what really fell would give every total
+// exactly.
 
 spec fn completed(history: [Depth?], fell: [Depth?]) -> [Depth?] {
   opaque
@@ -126,4 +129,81 @@ proof fn gapless_totals_are_true(history: [Depth?], totals: [Total], fell: [Dept
   prove every total in totals { counted(history, total.start, total.end) == total.depth } by {
     counted_alike(history, completed(history, fell), total.start, total.end)
   }
+}
+
+// ## Merging
+// Only gaps are ever filled, so a station that's been heard stays heard.
+
+spec fn keeps_known_hours(after: [Depth?], before: [Depth?]) -> Bool {
+  after.size == before.size
+    and every hour in 0..after.size { before[hour] is none or after[hour] == before[hour] }
+}
+
+// A period gains at least as much as any one of its hours.
+proof fn gain_shows(less: [Depth?], more: [Depth?], hour: Int) {
+  require 0 <= hour < less.size == more.size
+  require every other in 0..less.size { (less[other] else 0) <= (more[other] else 0) }
+  claim every start in 0..=hour {
+    every end in hour + 1..=less.size {
+      counted(more, start, end) - counted(less, start, end)
+        >= (more[hour] else 0) - (less[hour] else 0)
+    }
+  } by {
+    counted_in_order(less, more, start, hour)
+    counted_in_order(less, more, hour + 1, end)
+    prove counted(less, start, end)
+      == counted(less, start, hour) + (less[hour] else 0) + counted(less, hour + 1, end)
+    prove counted(more, start, end)
+      == counted(more, start, hour) + (more[hour] else 0) + counted(more, hour + 1, end)
+  }
+}
+
+proof fn stays_heard(after: [Depth?], before: [Depth?], station: [Depth?], hour: Int) {
+  require keeps_known_hours(after, before) and is_heard(station, before, hour)
+  claim is_heard(station, after, hour)
+
+  gain_shows(before, after, hour)
+}
+
+proof fn nearer_stay_heard(after: [Depth?], before: [Depth?], stations: [List<Depth?>]) {
+  require keeps_known_hours(after, before) and are_heard(stations, before)
+  claim are_heard(stations, after)
+
+  prove every station in stations {
+    every hour in 0..after.size {
+      if is_heard(station, before, hour) { is_heard(station, after, hour) }
+    }
+  } by {
+    stays_heard(after, before, station, hour)
+  }
+}
+
+proof fn next_is_heard(
+  after: [Depth?],
+  before: [Depth?],
+  nearer: [List<Depth?>],
+  next: List<Depth?>,
+) {
+  require keeps_known_hours(after, before)
+    and are_heard(nearer, before)
+    and is_backed(before, nearer)
+  require next.size == after.size
+  require every hour in 0..after.size { before[hour] is not none or is_heard(next, after, hour) }
+  claim are_heard(nearer + [next], after)
+
+  nearer_stay_heard(after, before, nearer)
+  prove every at in 0..nearer.size { (nearer + [next])[at] == nearer[at] }
+}
+
+proof fn period_is_level(
+  history: [Depth?],
+  station: [Depth?],
+  hour: Int,
+  extra: Int,
+  start: Int,
+  end: Int,
+) {
+  require 0 <= start <= hour < end <= history.size == station.size and end <= start + 24
+  require counted(history, start, end) + extra >= counted(station, start, end)
+  claim is_level_with(history, station, hour, extra)
 }
