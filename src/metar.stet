@@ -1,7 +1,7 @@
 // Reads a station's reports, which are METARs, as rain and temperature for each hour.
 import json { Json }
 import ./drying { Celsius }
-import ./rain { Depth, Total }
+import ./rain { Depth, Total, counted }
 
 // Rain is in inches, and each total ends at the report's time.
 pub data Report {
@@ -37,70 +37,225 @@ pub Report is Json {
 // What one station knows of each hour.
 pub data Readings { rain: List<Depth?>, temperature: List<Celsius?> }
 
+// A routine report from the last 15 minutes of this hour of the history.
+spec fn closes(report: Report, start: Moment, hour: Int) -> Bool {
+  end = start.seconds() + 3600 * (hour + 1)
+  report.kind == "METAR" and end - 15 * 60 <= report.unix_time <= end
+}
+
+pub spec fn closers(reports: [Report], start: Moment, hour: Int) -> [Report] {
+  reports.filter(report => closes(report, start, hour))
+}
+
+// One of an hour's closing reports says that the gauge caught `depth` in the last `length` hours.
+spec fn states(reports: [Report], length: Int, depth: Depth) -> Bool {
+  any report in reports {
+    match length {
+      1 => report.caught(report.rain_1h) == depth
+        and every other in reports { other.unix_time <= report.unix_time }
+      3 => report.caught(report.rain_3h) == depth
+      6 => report.caught(report.rain_6h) == depth
+      24 => report.caught(report.rain_24h) == depth
+      else => false
+    }
+  }
+}
+
+// An hour has closing reports, and none has an amount, a faulty gauge or falling rain.
+spec fn are_blank(reports: [Report]) -> Bool {
+  reports.size > 0 and every report in reports {
+    report.rain_1h is none
+      and report.has_remark("AO2")
+      and not report.has_remark("PNO")
+      and not report.is_wet()
+  }
+}
+
+pub spec fn is_stated(total: Total, reports: [Report], start: Moment, hour_count: Int) -> Bool {
+  opaque
+  total.end <= hour_count
+    and states(closers(reports, start, total.end - 1), total.end - total.start, total.depth)
+}
+
+pub spec fn is_blank(hour: Int, reports: [Report], start: Moment) -> Bool {
+  opaque
+  are_blank(closers(reports, start, hour))
+}
+
+// Some report is about this hour: it's blank, or a total includes it.
+pub spec fn is_reported(hour: Int, reports: [Report], start: Moment, hour_count: Int) -> Bool {
+  is_blank(hour, reports, start) or any total: Total {
+    is_stated(total, reports, start, hour_count) and total.start <= hour < total.end
+  }
+}
+
 // Reads the `hour_count` hours from `start`. The reports may be repeated, and in any order.
 pub fn readings(reports: [Report], start: Moment, hour_count: Size) -> Readings {
+  claim result.rain.size == hour_count and result.temperature.size == hour_count
+
+  // An hour is unknown if no report is about it, and only then.
+  claim every hour in 0..hour_count {
+    (result.rain[hour] is not none) == is_reported(hour, reports, start, hour_count)
+  }
+
+  // No rain is counted twice, however often it's reported.
+  claim every total: Total {
+    if total.end <= hour_count and is_stated(total, reports, start, hour_count) {
+      counted(result.rain, total.start, total.end) <= total.depth
+    }
+  }
+
+  closing = by_hour(reports, start, hour_count)
+  stated = stated_totals(closing)
+  blank = blank_hours(closing)
+  prove every total: Total {
+    stated.has(total) == is_stated(total, reports, start, hour_count)
+  }
+
+  prove every hour in 0..hour_count {
+    blank.has(Total { start: hour, end: hour + 1, depth: 0 }) == is_blank(hour, reports, start)
+  }
+
+  Readings {
+    rain: hourly_rain(stated, blank, hour_count),
+    temperature: closing.map(
+      in_hour => in_hour.filter_map(report => Celsius.of(try report.celsius)).max()
+    ),
+  }
+}
+
+// Lists the reports that were made at the end of each hour.
+fn by_hour(reports: [Report], start: Moment, hour_count: Size) -> List<List<Report>> {
+  claim result.size == hour_count
+  claim every hour in 0..hour_count { identical(result[hour], closers(reports, start, hour)) }
+
   var closing = List.filled(hour_count, List<Report>())
-  for report in reports {
+  for at, report in reports {
+    invariant closing.size == hour_count
+    invariant every hour in 0..hour_count {
+      identical(closing[hour], closers(reports[..at], start, hour))
+    }
+
     if report.closed_hour(start) is some(hour) and 0 <= hour < hour_count {
       closing[hour].push(report)
     }
   }
 
-  Readings {
-    rain: hourly_rain(closing),
-    temperature: closing.map(
-      closers => closers.filter_map(report => Celsius.of(try report.celsius)).max()
-    ),
-  }
+  closing
 }
 
-// `closing` has the reports that were made at the end of each hour.
-fn hourly_rain(closing: [List<Report>]) -> List<Depth?> {
-  var stated = List<Total>(), implied = List<Total>()
+fn stated_totals(closing: [List<Report>]) -> List<Total> {
+  claim every total: Total {
+    result.has(total)
+      == (total.end <= closing.size
+        and states(closing[total.end - 1], total.end - total.start, total.depth))
+  }
+
+  var totals = List<Total>()
   for hour, reports in closing {
-    stated.append(totals_ending(hour + 1, reports))
+    invariant every total: Total {
+      totals.has(total)
+        == (total.end <= hour
+          and states(closing[total.end - 1], total.end - total.start, total.depth))
+    }
+
+    totals.append(totals_ending(hour + 1, reports))
+  }
+
+  totals
+}
+
+// Gives a total of 0 for each hour whose reports imply that it was dry.
+fn blank_hours(closing: [List<Report>]) -> List<Total> {
+  claim every total: Total {
+    result.has(total)
+      == (total.end == total.start + 1
+        and total.end <= closing.size
+        and total.depth == 0
+        and are_blank(closing[total.start]))
+  }
+
+  var totals = List<Total>()
+  for hour, reports in closing {
+    invariant every total: Total {
+      totals.has(total)
+        == (total.end == total.start + 1
+          and total.end <= hour
+          and total.depth == 0
+          and are_blank(closing[total.start]))
+    }
+
     if not reports.is_empty() and reports.all(report => report.implies_dry_hour()) {
-      implied.push(Total { start: hour, end: hour + 1, depth: 0 })
+      totals.push(Total { start: hour, end: hour + 1, depth: 0 })
     }
   }
 
+  totals
+}
+
+fn hourly_rain(stated: List<Total>, blank: List<Total>, hour_count: Size) -> List<Depth?> {
+  proved require every total in stated { total.end <= hour_count }
+  proved require every dry in blank { dry.start + 1 == dry.end <= hour_count }
+  claim result.size == hour_count
+  claim every total in stated { counted(result, total.start, total.end) <= total.depth }
+  claim every hour in 0..hour_count {
+    (result[hour] is not none)
+      == (stated.any(total => total.covers(hour)) or blank.any(dry => dry.start == hour))
+  }
+
   // If a total has rain that fits nowhere, then a blank amount within it was missing, and not dry.
-  draft = rain.untangle(stated + implied, closing.size)
+  draft = rain.untangle(stated + blank, hour_count)
   unplaced = stated.filter(total => total.remainder(draft) > 0)
-  implied.retain(dry => not unplaced.any(total => total.covers(dry.start)))
-  rain.untangle(stated + implied, closing.size)
+  implied = blank.filter(dry => not unplaced.any(total => total.covers(dry.start)))
+  rain.untangle(stated + implied, hour_count)
 }
 
 // A gauge is emptied at the routine report, just before the hour. Any other report has a running
 // total, which that one repeats.
 fn Report.closed_hour(self, start: Moment) -> Int? {
-  made = try Moment.checked_from_seconds(@unix_time)
-  end = made.round_up(1h)
-  if @kind != "METAR" or end - made > 15m { return none }
-  (end - start).seconds() / 3600 - 1
+  claim every hour: Size { (result == hour) == closes(self, start, hour) }
+
+  seconds = i128(@unix_time) - start.seconds()
+  if @kind != "METAR" or 0 < seconds.floor_mod(3600) < 45 * 60 { return none }
+  Int((seconds - 1).floor_div(3600))
 }
 
 // A total that began before the history is left out, since its rain may have too.
 fn totals_ending(end: Size, reports: [Report]) -> List<Total> {
+  claim every total: Total {
+    result.has(total) == (total.end == end and states(reports, end - total.start, total.depth))
+  }
+
   var totals = List<Total>()
   latest = reports.map(report => report.unix_time).max()
-  for report in reports {
-    // An earlier report only saw a part of the hour.
-    last_hour = if report.unix_time == latest { report.caught(report.rain_1h) } else { none }
-    periods = [
-      (1, last_hour),
-      (3, report.caught(report.rain_3h)),
-      (6, report.caught(report.rain_6h)),
-      (24, report.caught(report.rain_24h)),
-    ]
-    for (length, caught) in periods {
-      if caught is some(depth) and length <= end {
+  for at, report in reports {
+    invariant every total: Total {
+      totals.has(total)
+        == (total.end == end and any done in reports[..at] {
+          done.total_for(end - total.start, done.unix_time == latest) == total.depth
+        })
+    }
+
+    for length in [1, 3, 6, 24] {
+      if report.total_for(length, report.unix_time == latest) is some(depth) and length <= end {
         totals.push(Total { start: end - length, end, depth })
       }
     }
   }
 
   totals
+}
+
+// The rain of the last `length` hours. If there's a later report, this one only saw a part of its
+// hour.
+fn Report.total_for(self, length: Int, is_latest: Bool) -> Depth? {
+  match length {
+    1 if is_latest => @caught(@rain_1h)
+    3 => @caught(@rain_3h)
+    6 => @caught(@rain_6h)
+    24 => @caught(@rain_24h)
+    else => none
+  }
 }
 
 // A station says that an hour was dry by leaving the amount out. That only counts if it has a
@@ -114,6 +269,13 @@ const max_inches = 100.0
 
 // Returns none if the amount is missing or can't be believed.
 fn Report.caught(self, amount: F64?) -> Depth? {
+  claim never panics
+  claim (result is not none)
+    == (amount is some(inches) and 0.0 <= inches <= 100.0 and not @has_remark("PNO"))
+
+  // Only a trace, or no rain, is read as none at all.
+  claim if result == 0 { amount is some(inches) and inches < 0.01 }
+
   inches = try amount
   if @has_broken_gauge() or not (0.0 <= inches <= max_inches) { return none }
   if inches < 0.01 { return 0 }  // A trace is sent as 0.005.

@@ -33,6 +33,12 @@ test "a missing or senseless amount isn't a dry hour" {
   expect rain_in([report], 1) == [none]
 }
 
+test "nothing that falls from the sky leaves a dry hour, but mist and fog do" {
+  falling = each("-RA", "FZDZ", "SHSN", "SG", "PL", "TSGR", "GS", "UP")
+  expect rain_in([Report { ..at(54), weather: falling }], 1) == [none]
+  expect rain_in([Report { ..at(54), weather: each("BR", "FZFG HZ") }], 1) == [0]
+}
+
 test "a blank amount isn't a dry hour if a total or a correction says that it rained" {
   expect rain_in([at(54), at(114), Report { ..at(174), rain_3h: 0.03 }, at(234)], 4)
     == [254, 254, 254, 0]
@@ -46,6 +52,12 @@ test "running totals within an hour count once, and don't stand for the whole ho
   expect rain_in([routine, early, special, routine], 1) == [7620]
   expect rain_in([early, special], 1) == [none]
   expect rain_in([routine, at(45)], 1) == [7620]
+}
+
+test "a report closes an hour from a quarter to, until the hour is up" {
+  for (second, closed) in [(2699, none), (2700, some(0)), (3600, some(0)), (3601, none)] {
+    expect rain_in([Report { ..at(0), unix_time: second }], 2) == [closed, none]
+  }
 }
 
 test "longer totals recover the rain of missed hours" {

@@ -11,7 +11,7 @@ pub fn Total.covers(self, hour: Int) -> Bool { @start <= hour < @end }
 
 // The rain that a history has counted in `start..end`. In a history, none is an hour that nobody
 // reported, and 0 is a dry one.
-spec fn counted(history: [Depth?], start: Int, end: Int) -> Int {
+pub spec fn counted(history: [Depth?], start: Int, end: Int) -> Int {
   history[start..end].sum(hour => hour else 0)
 }
 
