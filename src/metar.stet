@@ -82,11 +82,36 @@ pub spec fn is_blank(hour: Int, reports: [Report], start: Moment) -> Bool {
   are_blank(closers(reports, start, hour))
 }
 
-// Some report is about this hour: it's blank, or a total includes it.
-pub spec fn is_reported(hour: Int, reports: [Report], start: Moment, hour_count: Int) -> Bool {
-  is_blank(hour, reports, start) or any total: Total {
+spec fn is_in_total(hour: Int, reports: [Report], start: Moment, hour_count: Int) -> Bool {
+  any total: Total {
     is_stated(total, reports, start, hour_count) and total.start <= hour < total.end
   }
+}
+
+// Some report is about this hour: it's blank, or a total includes it.
+pub spec fn is_reported(hour: Int, reports: [Report], start: Moment, hour_count: Int) -> Bool {
+  is_blank(hour, reports, start) or is_in_total(hour, reports, start, hour_count)
+}
+
+// No two totals partly overlap. Stations send them at fixed times of day, which sees to that.
+spec fn are_on_schedule(reports: [Report], start: Moment, hour_count: Int) -> Bool {
+  every a: Total, b: Total {
+    if is_stated(a, reports, start, hour_count) and is_stated(b, reports, start, hour_count) {
+      not (a.start < b.start < a.end < b.end)
+    }
+  }
+}
+
+// A history has just the rain of each total, and none in a blank hour.
+spec fn agree_with(history: [Depth?], reports: [Report], start: Moment) -> Bool {
+  (every total: Total {
+    if total.end <= history.size and is_stated(total, reports, start, history.size) {
+      counted(history, total.start, total.end) == total.depth
+    }
+  })
+    and every hour in 0..history.size {
+      if is_blank(hour, reports, start) { counted(history, hour, hour + 1) == 0 }
+    }
 }
 
 // Reads the `hour_count` hours from `start`. The reports may be repeated, and in any order.
@@ -102,6 +127,27 @@ pub fn readings(reports: [Report], start: Moment, hour_count: Size) -> Readings 
   claim every total: Total {
     if total.end <= hour_count and is_stated(total, reports, start, hour_count) {
       counted(result.rain, total.start, total.end) <= total.depth
+    }
+  }
+
+  // A total's rain is left out only if it fits nowhere, and never because an amount was blank.
+  claim every hour in 0..hour_count {
+    result.rain[hour] is none
+      or (any total: Total {
+        is_stated(total, reports, start, hour_count)
+          and total.start <= hour < total.end <= hour_count
+          and counted(result.rain, total.start, total.end) == total.depth
+      })
+      or (result.rain[hour] == 0 and not is_in_total(hour, reports, start, hour_count))
+  }
+
+  // If the reports are true and on schedule, each total is counted exactly, and blank hours stay
+  // dry.
+  claim every fell: List<Depth?> {
+    if fell.size == hour_count
+        and are_on_schedule(reports, start, hour_count)
+        and agree_with(fell, reports, start) {
+      agree_with(result.rain, reports, start)
     }
   }
 
@@ -195,7 +241,7 @@ fn blank_hours(closing: [List<Report>]) -> List<Total> {
 
 fn hourly_rain(stated: List<Total>, blank: List<Total>, hour_count: Size) -> List<Depth?> {
   proved require every total in stated { total.end <= hour_count }
-  proved require every dry in blank { dry.start + 1 == dry.end <= hour_count }
+  proved require every dry in blank { dry.start + 1 == dry.end <= hour_count and dry.depth == 0 }
   claim result.size == hour_count
   claim every total in stated { counted(result, total.start, total.end) <= total.depth }
   claim every hour in 0..hour_count {
@@ -203,11 +249,47 @@ fn hourly_rain(stated: List<Total>, blank: List<Total>, hour_count: Size) -> Lis
       == (stated.any(total => total.covers(hour)) or blank.any(dry => dry.start == hour))
   }
 
+  claim every hour in 0..hour_count {
+    if stated.any(total => total.covers(hour)) {
+      rain.is_accounted_for(result, hour, stated)
+    } else {
+      (result[hour] else 0) == 0
+    }
+  }
+
+  claim every fell: List<Depth?> {
+    if fell.size == hour_count
+        and rain.are_nested(stated + blank)
+        and rain.are_true(stated + blank, fell) {
+      rain.are_true(stated + blank, result)
+    }
+  }
+
   // If a total has rain that fits nowhere, then a blank amount within it was missing, and not dry.
-  draft = rain.untangle(stated + blank, hour_count)
-  unplaced = stated.filter(total => total.remainder(draft) > 0)
-  implied = blank.filter(dry => not unplaced.any(total => total.covers(dry.start)))
-  rain.untangle(stated + implied, hour_count)
+  // Moving rain into that hour can leave another total short, so this goes on until none is.
+  var implied = blank
+  loop {
+    invariant every dry in implied { blank.has(dry) }
+    invariant every dry in blank {
+      implied.has(dry) or stated.any(total => total.covers(dry.start))
+    }
+
+    invariant every fell: List<Depth?> {
+      if fell.size == hour_count
+          and rain.are_nested(stated + blank)
+          and rain.are_true(stated + blank, fell) {
+        implied == blank
+      }
+    }
+
+    decreases implied.size
+
+    history = rain.untangle(copy stated + copy implied, hour_count)
+    unplaced = stated.filter(total => total.remainder(history) > 0)
+    still_dry = implied.filter(dry => not unplaced.any(total => total.covers(dry.start)))
+    if still_dry.size == implied.size { return history }
+    implied = still_dry
+  }
 }
 
 // A gauge is emptied at the routine report, just before the hour. Any other report has a running
@@ -273,8 +355,10 @@ fn Report.caught(self, amount: F64?) -> Depth? {
   claim (result is not none)
     == (amount is some(inches) and 0.0 <= inches <= 100.0 and not @has_remark("PNO"))
 
-  // Only a trace, or no rain, is read as none at all.
-  claim if result == 0 { amount is some(inches) and inches < 0.01 }
+  // A trace is no rain, and anything more is right to a micrometer.
+  claim if result is some(depth) and amount is some(inches) {
+    if inches < 0.01 { depth == 0 } else { (F64(depth) - inches * 25_400.0).abs() <= 1.0 }
+  }
 
   inches = try amount
   if @has_broken_gauge() or not (0.0 <= inches <= max_inches) { return none }

@@ -45,6 +45,20 @@ test "a blank amount isn't a dry hour if a total or a correction says that it ra
   expect rain_in([at(54), Report { ..at(54), rain_1h: 0.1 }], 1) == [2540]
 }
 
+test "a blank hour isn't dry if rain is left over only after other blanks have taken theirs" {
+  reports = [
+    at(54),
+    at(114),
+    at(174),
+    Report { ..at(234), rain_3h: 0.03 },
+    at(354),
+    Report { ..at(414), rain_6h: 0.09 },
+    at(474),
+    Report { ..at(534), rain_6h: 0.09 },
+  ]
+  expect rain_in(reports, 9) == [0, 254, 254, 254, 508, 508, 508, 254, 254]
+}
+
 test "running totals within an hour count once, and don't stand for the whole hour" {
   early = Report { ..at(35), rain_1h: 0.1 }
   special = Report { ..at(47), kind: "SPECI", rain_1h: 0.2 }

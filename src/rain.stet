@@ -31,7 +31,7 @@ spec fn is_within(history: [Depth?], totals: [Total]) -> Bool {
 }
 
 // A total covers this hour, and all of its rain is in the history.
-spec fn is_accounted_for(history: [Depth?], hour: Int, totals: [Total]) -> Bool {
+pub spec fn is_accounted_for(history: [Depth?], hour: Int, totals: [Total]) -> Bool {
   any total in totals {
     total.start <= hour < total.end <= history.size
       and counted(history, total.start, total.end) == total.depth
@@ -46,14 +46,14 @@ spec fn is_filled_up(history: [Depth?], totals: [Total]) -> Bool {
 }
 
 // Any two periods are apart, or one is inside the other, as on a station's usual schedule.
-spec fn are_nested(totals: [Total]) -> Bool {
+pub spec fn are_nested(totals: [Total]) -> Bool {
   every a in totals {
     every b in totals { not (a.start < b.start < a.end < b.end) }
   }
 }
 
 // Each total is just what `fell` in its hours.
-spec fn are_true(totals: [Total], fell: [Depth?]) -> Bool {
+pub spec fn are_true(totals: [Total], fell: [Depth?]) -> Bool {
   every total in totals {
     total.end <= fell.size and counted(fell, total.start, total.end) == total.depth
   }
