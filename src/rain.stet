@@ -281,7 +281,7 @@ pub fn merge(stations: [List<Depth?>], hour_count: Size) -> List<Depth?> {
   history
 }
 
-spec fn is_backed_by(merged: Depth?, reported: Depth?) -> Bool {
+pub spec fn is_backed_by(merged: Depth?, reported: Depth?) -> Bool {
   merged is some(used) and reported is some(caught) and used <= caught and (used > 0 or caught == 0)
 }
 
