@@ -19,6 +19,11 @@ pub data Forecast { hours: List<Hour>, is_guess: Bool = false }
 
 // Stands in for a forecast that can't be had: a day as warm as the last one, with no rain.
 pub fn guess(past: History) -> Forecast {
+  claim result.is_guess and result.hours_until_rain() is none
+  claim result.hours.size == 24 and every at, hour in result.hours {
+    hour.temperature == past.temperature[history.hour_count - 24 + at]
+  }
+
   last_day = past.temperature.last_items(hours_between_visits)
   Forecast { hours: last_day.map(temperature => Hour { temperature }), is_guess: true }
 }
@@ -72,13 +77,37 @@ pub fn fetch(api: web.Client, latitude: Latitude, longitude: Longitude, start: M
     else fail error.other("it doesn't cover the next {hours_between_visits} hours")
 }
 
+// The server forecast this weather for the hour that ends at `end`, in seconds since 1970.
+spec fn Columns.has(self, end: Int, hour: Hour) -> Bool {
+  any row in 0..@time.size {
+    @time[row] == end
+      and @temperature_2m[row] == hour.temperature
+      and (@precipitation_probability[row] else 0) == hour.chance
+      and micrometers(@precipitation[row] else 0.0) == hour.rain
+  }
+}
+
+fn micrometers(millimeters: Millimeters) -> Depth {
+  claim never panics
+  claim (F64(result) - millimeters * 1000.0).abs() <= 1.0
+
+  (millimeters * 1000.0).round().to_int() else panic("it's in range")
+}
+
 // A forecast stops at its first gap, since nobody could say whether a bed lasts beyond that.
 fn Columns.forecast_from(self, start: Moment) -> Forecast? {
+  claim if result is some(coming) {
+    not coming.is_guess
+      and every at, hour in coming.hours { @has(start.seconds() + 3600 * (at + 1), hour) }
+  }
+
   var hours = List<Hour>()
   for row, end in @time {
+    invariant every at, hour in hours { @has(start.seconds() + 3600 * (at + 1), hour) }
+
     if end != start.seconds() + 3600 * (hours.size + 1) { continue }
     temperature = @temperature_2m[row] else break
-    depth = ((@precipitation[row] else 0.0) * 1000.0).round().to_int() else panic("it's in range")
+    depth = micrometers(@precipitation[row] else 0.0)
     hours.push(Hour { temperature, rain: depth, chance: @precipitation_probability[row] else 0 })
   }
 

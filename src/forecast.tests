@@ -37,9 +37,14 @@ test "rain that was forecast for earlier today isn't still to come" {
   expect two_days().from_hour(10) is some(later) and later.hours_until_rain() is none
 }
 
-test "rain with no chance given isn't likely" {
+test "rain with no chance or no amount given isn't likely" {
   var columns = two_days()
-  columns.precipitation_probability[10] = none
+  if each(true, false) {
+    columns.precipitation_probability[10] = none
+  } else {
+    columns.precipitation[10] = none
+  }
+
   expect columns.from_hour(0) is some(coming) and coming.hours_until_rain() is none
 }
 
