@@ -13,12 +13,13 @@ pub fn Moisture.fill(edit self, depth: Depth) {
   @wettest.fill(depth)
 }
 
-// A bed's real level, where `missed[i]` is what fell in hour i if it wasn't reported.
-spec fn real_level(capacity: Capacity, hours: [Hour], missed: [Depth]) -> Int {
+// A bed's real level, if it held `first` before these hours. `missed[i]` is what fell in hour i if
+// it wasn't reported.
+pub spec fn real_level(capacity: Capacity, first: Depth, hours: [Hour], missed: [Depth]) -> Int {
   claim 0 <= result <= capacity
 
-  last = hours.last() else return capacity / 2
-  before = real_level(capacity, hours[..hours.size - 1], missed)
+  last = hours.last() else return min(first, capacity)
+  before = real_level(capacity, first, hours[..hours.size - 1], missed)
   fell = last.rain else missed.get(hours.size - 1) else 0
   level_after_hour(capacity, before, last, fell)
 }
@@ -33,12 +34,22 @@ pub fn carry(capacity: Capacity, hours: [Hour]) -> Moisture {
 
   // A missing report is never read as a dry hour: whatever fell then, the answer allows for it.
   claim every missed: List<Depth> {
-    result.driest.level <= real_level(capacity, hours, missed) <= result.wettest.level
+    result.driest.level <= real_level(capacity, capacity / 2, hours, missed) <= result.wettest.level
   }
 
   // Only a missing report leaves any doubt.
-  claim result.driest.level == real_level(capacity, hours, [])
+  claim result.driest.level == real_level(capacity, capacity / 2, hours, [])
   claim if hours.all(hour => hour.rain is not none) { result.wettest.level == result.driest.level }
+
+  // Half full is only a guess. If it's wrong, the range is out by no more, and in the same
+  // direction.
+  claim every first: Depth, missed: List<Depth> {
+    result.driest.level - max(capacity / 2 - first, 0)
+      <= real_level(capacity, first, hours, missed)
+      <= result.wettest.level + max(first - capacity / 2, 0)
+  } by {
+    lead_never_grows(capacity, min(first, capacity / 2), max(first, capacity / 2), hours, missed)
+  }
 
   var moisture = Moisture { driest: Bucket.empty(capacity), wettest: Bucket.empty(capacity) }
   moisture.fill(capacity / 2)
@@ -78,4 +89,27 @@ fn Moisture.pass(edit self, hour: Hour) {
 
   @driest.dry(hour.demand)
   @wettest.dry(hour.demand)
+}
+
+proof fn lead_never_grows(
+  capacity: Capacity,
+  drier: Depth,
+  wetter: Depth,
+  hours: [Hour],
+  missed: [Depth],
+) {
+  require drier <= wetter
+  claim 0
+    <= real_level(capacity, wetter, hours, missed) - real_level(capacity, drier, hours, missed)
+    <= wetter - drier
+
+  if hours.last() is some(last) {
+    earlier = hours[..hours.size - 1]
+    lead_never_grows(capacity, drier, wetter, earlier, missed)
+    gain = last.watering + (last.rain else missed.get(hours.size - 1) else 0)
+    low = min(real_level(capacity, drier, earlier, missed) + gain, capacity)
+    high = min(real_level(capacity, wetter, earlier, missed) + gain, capacity)
+    bucket.wetter_stays_wetter(capacity, low, high, last.demand)
+    bucket.wetter_loses_more(capacity, low, high, last.demand)
+  }
 }
