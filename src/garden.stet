@@ -96,7 +96,12 @@ pub spec fn depth_of(can: Can, cans: Int) -> Int {
   cans * can.liters.units * 1000 / can.area_m2.units
 }
 
-pub fn Can.poured(self, cans: Measure) -> Depth { cans.units * @liters.units * 10 / @area_m2.units }
+pub fn Can.poured(self, cans: Measure) -> Depth {
+  // If she writes down the cans that she was told to carry, they count for just what was promised.
+  claim if cans.units % 100 == 0 { result == depth_of(self, cans.units / 100) }
+
+  cans.units * @liters.units * 10 / @area_m2.units
+}
 
 pub fn Can.count_for(self, depth: Depth) -> Int {
   claim result >= 0 and (result == 0) == (depth == 0)

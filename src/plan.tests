@@ -1,0 +1,60 @@
+import ./garden { Measure, Watering }
+
+fn moment(text: Str) -> Moment { time.parse(text) else panic("that's a time") }
+fn date(text: Str) -> time.Date { time.date(moment("{text}T00:00:00Z")) }
+
+// The history is from 09:00 on 15 February, and it's too cold for anything to dry.
+fn frost() -> Conditions {
+  now = moment("2027-03-01T09:30:00Z")
+  Conditions {
+    past: History {
+      start: history.start_for(now),
+      rain: List<Depth?>.filled(history.hour_count, 0),
+      temperature: List<Celsius>.filled(history.hour_count, -10.0),
+    },
+    coming: Forecast { hours: List.filled(72, forecast.Hour { temperature: -10.0 }) },
+    now,
+    local: Zone.new_utc(),
+  }
+}
+
+// A can adds 1 mm to `lettuces`.
+fn yard() -> Garden {
+  Garden { latitude: 0.0, longitude: 0.0, can_liters: 10, beds: [] }
+}
+
+// It holds 51 mm.
+fn lettuces(take watered: List<Watering> = []) -> Bed {
+  Bed {
+    name: "Salad",
+    crop: :lettuce,
+    planted: date("2026-11-01"),
+    soil: :loam,
+    area_m2: 10,
+    watered,
+  }
+}
+
+fn watering(when: Str, cans: Measure = 1) -> Watering {
+  local = Zone.new_utc().to_local(moment("{when}Z"))
+  Watering { on: local.date, at: local.time, cans }
+}
+
+fn level_after(take watered: List<Watering>) -> Depth? {
+  for_bed(lettuces(watered), yard(), frost())?.moisture.driest.level
+}
+
+test "a watering counts once, from the history's first second until now" {
+  when =
+    each("2027-02-15T09:00:00", "2027-03-01T08:59:59", "2027-03-01T09:00:00", "2027-03-01T09:30:00")
+  expect level_after([watering(when)]) == 26_500
+  expect level_after([watering(when), watering("2027-02-15T08:59:59"), watering(when, 0.5)])
+    == 27_000
+}
+
+test "thousands of the largest waterings in one hour just fill the bed" {
+  flood = List.filled(10_000, watering("2027-02-20T12:00:00", 100_000))
+  tiny = Bed { ..lettuces(flood), area_m2: 0.01 }
+  expect for_bed(tiny, Garden { ..yard(), can_liters: 100_000 }, frost())?.moisture.driest.level
+    == 51_000
+}
