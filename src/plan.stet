@@ -2,6 +2,7 @@
 import time
 import zone { Zone }
 import ./advice { Advice, Outlook }
+import ./bucket { Capacity }
 import ./drying { Celsius }
 import ./forecast { Forecast }
 import ./garden { Bed, Can, Garden, Latitude }
@@ -18,31 +19,126 @@ pub data Plan { moisture: Moisture, advice: Advice }
 pub fn for_bed(bed: Bed, yard: Garden, conditions: Conditions) -> Plan? {
   require not bed.is_watered_after(conditions.now, conditions.local)
 
-  if bed.planted > conditions.local.to_local(conditions.now).date { return none }
+  claim (result is none) == (bed.planted > conditions.local.to_local(conditions.now).date)
 
-  heat = conditions.coming.hours.map(hour => hour.temperature)
-  outlook = Outlook {
-    demand: demands(bed, yard.latitude, conditions.local, conditions.past.end(), heat),
-    rain_in: conditions.coming.hours_until_rain(),
+  spec capacity = bed.capacity()
+  spec hours = past_hours(bed, yard, conditions)
+  spec just_poured =
+    poured_in(history.hour_count, pourings(bed, yard, conditions.local), conditions.past.start)
+  spec ahead = outlook(bed, yard, conditions)
+
+  // Whatever fell in the unreported hours, the bed is within its range, and its capacity.
+  claim if result is some(plan) {
+    plan.moisture.driest.capacity == capacity == plan.moisture.wettest.capacity
+      and plan.moisture.driest.level == level_now(capacity, hours, [], just_poured)
+      and every missed: List<Depth> {
+        plan.moisture.driest.level
+          <= level_now(capacity, hours, missed, just_poured)
+          <= plan.moisture.wettest.level
+      }
   }
 
-  present = moisture_now(bed, yard, conditions)
-  Plan { moisture: present, advice: advice.advise(present, outlook, yard.can_for(bed)) }
+  // The advice is for this bed, this can and this forecast, so all that `advise` claims is true of
+  // it.
+  claim if result is some(plan) {
+    plan.advice
+      == advice.advise(plan.moisture, ahead, Can { liters: yard.can_liters, area_m2: bed.area_m2 })
+  }
+
+  // A bed that's told to wait for rain has rain coming, and is still half full when it has fallen.
+  claim if result is some(plan) and plan.advice is :wait_for_rain {
+    conditions.coming.hours_until_rain() is some(wait) and every missed: List<Depth> {
+      level_now(capacity, hours, missed, just_poured) - ahead.demand[..wait].sum() >= capacity / 2
+    }
+  }
+
+  // With a full history, she's never sent to feel the soil.
+  claim if result is some(plan) and conditions.past.rain.all(depth => depth is not none) {
+    plan.moisture.wettest == plan.moisture.driest and plan.advice is not :check_soil(_)
+  }
+
+  if bed.planted > conditions.local.to_local(conditions.now).date { return none }
+
+  var present = moisture.carry(bed.capacity(), past_hours(bed, yard, conditions))
+  present.fill(
+    poured_by_hour(pourings(bed, yard, conditions.local), conditions.past.start)[history.hour_count]
+  )
+  Plan {
+    moisture: present,
+    advice: advice.advise(present, outlook(bed, yard, conditions), yard.can_for(bed)),
+  }
 }
 
-fn moisture_now(bed: Bed, yard: Garden, conditions: Conditions) -> Moisture {
+// The level of a bed that was half full before these hours, and has just been watered.
+spec fn level_now(
+  capacity: Capacity,
+  hours: [moisture.Hour],
+  missed: [Depth],
+  just_poured: Int,
+) -> Int {
+  min(moisture.real_level(capacity, capacity / 2, hours, missed) + just_poured, capacity)
+}
+
+fn past_hours(bed: Bed, yard: Garden, conditions: Conditions) -> List<moisture.Hour> {
+  claim result.size == history.hour_count
+
+  // An unknown hour reaches the bucket as unknown, and each has its own waterings and heat.
+  claim every at, hour in result {
+    hour.rain == conditions.past.rain[at]
+      and hour.watering
+        == poured_in(at, pourings(bed, yard, conditions.local), conditions.past.start)
+      and hour.demand == demand_at(
+        bed,
+        yard.latitude,
+        conditions.local,
+        conditions.past.start + 1h * at,
+        conditions.past.temperature[at],
+      )
+  }
+
   past = conditions.past
   poured = poured_by_hour(pourings(bed, yard, conditions.local), past.start)
-  wanted = demands(bed, yard.latitude, conditions.local, past.start, past.temperature)
-  hours = List.filled_by(history.hour_count, hour => moisture.Hour {
+  List.filled_by(history.hour_count, hour => moisture.Hour {
     rain: past.rain[hour],
     watering: poured[hour],
-    demand: wanted[hour],
+    demand: demand_at(
+      bed,
+      yard.latitude,
+      conditions.local,
+      past.time_of(hour),
+      past.temperature[hour],
+    ),
   })
+}
 
-  var present = moisture.carry(bed.capacity(), hours)
-  present.fill(poured[history.hour_count])
-  present
+fn outlook(bed: Bed, yard: Garden, conditions: Conditions) -> Outlook {
+  // A bed is judged against the forecast's own rain and heat, from where the history ends.
+  claim result.rain_in == conditions.coming.hours_until_rain()
+  claim result.demand.size == conditions.coming.hours.size
+  claim every at, hour in conditions.coming.hours {
+    result.demand[at] == demand_at(
+      bed,
+      yard.latitude,
+      conditions.local,
+      conditions.past.start + 14 * 24h + 1h * at,
+      hour.temperature,
+    )
+  }
+
+  coming = conditions.coming
+  Outlook {
+    demand: List.filled_by(
+      coming.hours.size,
+      hour => demand_at(
+        bed,
+        yard.latitude,
+        conditions.local,
+        conditions.past.end() + 1h * hour,
+        coming.hours[hour].temperature,
+      ),
+    ),
+    rain_in: coming.hours_until_rain(),
+  }
 }
 
 // A watering, as the depth that it adds to its bed.
@@ -95,17 +191,9 @@ fn poured_by_hour(all: [Pouring], start: Moment) -> List<Depth> {
   poured
 }
 
-// What a bed's crop wants in each hour from `start`, as it grows.
-fn demands(
-  bed: Bed,
-  latitude: Latitude,
-  local: Zone,
-  start: Moment,
-  heat: [Celsius],
-) -> List<Depth> {
-  List.filled_by(heat.size, hour => {
-    date = local.to_local(start + 1h * hour).date
-    thirst = drying.thirst(bed.crop, time.days_between(bed.planted, date))
-    drying.hourly_demand(drying.sunlight(latitude, date), heat[hour], thirst)
-  })
+// What a bed's crop wants in the hour from `start`, at the size that it is then.
+fn demand_at(bed: Bed, latitude: Latitude, local: Zone, start: Moment, heat: Celsius) -> Depth {
+  date = local.to_local(start).date
+  thirst = drying.thirst(bed.crop, time.days_between(bed.planted, date))
+  drying.hourly_demand(drying.sunlight(latitude, date), heat, thirst)
 }

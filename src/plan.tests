@@ -58,3 +58,39 @@ test "thousands of the largest waterings in one hour just fill the bed" {
   expect for_bed(tiny, Garden { ..yard(), can_liters: 100_000 }, frost())?.moisture.driest.level
     == 51_000
 }
+
+// On the equator, these lettuces lose about 0.19 mm an hour at 25 degrees, and 0.26 at 35.
+fn with_forecast(temperature: Celsius, rain_in: Size) -> Conditions {
+  var hours = List.filled(72, forecast.Hour { temperature })
+  hours[rain_in - 1] = forecast.Hour { temperature, rain: 5000, chance: 60 }
+  Conditions { ..frost(), coming: Forecast { hours } }
+}
+
+test "the forecast's heat, and not the past's, decides whether a bed lasts until the rain" {
+  bed = lettuces([watering("2027-02-28T12:00:00", 10)])
+  expect for_bed(bed, yard(), with_forecast(25.0, 48))?.advice == :wait_for_rain
+  expect for_bed(bed, yard(), with_forecast(35.0, 48))?.advice == :water_later(38, 3)
+}
+
+test "a seedling needs less than a grown crop, and a bed has no plan until it's planted" {
+  today = Bed { ..lettuces(), planted: date("2027-03-01") }
+  expect for_bed(lettuces(), yard(), with_forecast(25.0, 72))?.advice == :water(14)
+  expect for_bed(today, yard(), with_forecast(25.0, 72))?.advice == :water(8)
+  expect for_bed(Bed { ..today, planted: date("2027-03-02") }, yard(), frost()) is none
+}
+
+type Hours = Int where 1 <= it <= 72
+type Heat = Int where 0 <= it <= 45
+
+test "once she has written down the cans that she was told to carry, she's asked for no more" (
+  soil: garden.Soil,
+  area_m2: u8,
+  heat: Heat,
+  rain_in: Hours,
+) {
+  bed = Bed { ..lettuces(), soil, area_m2: Measure(1 + Int(area_m2)) }
+  conditions = with_forecast(F64(heat), rain_in)
+  some(:water(cans)) = for_bed(bed, yard(), conditions)?.advice else panic("a half-full bed is due")
+  done = Bed { ..bed, watered: [watering("2027-03-01T09:30:00", Measure(cans))] }
+  expect for_bed(done, yard(), conditions)?.advice is some(:wait_for_rain | :water_later(_, _))
+}
