@@ -76,6 +76,13 @@ fn station_names(setup: Setup) -> List<garden.StationId> {
 
 // Returns none, and says why, if the station is no help. The others may still be enough.
 fn read_station(server: Stations, station: Str, start: Moment) -> (Text, Readings)? {
+  // A station that can't be heard is left out, and never passed on as a dry one.
+  claim if result is some((_, readings)) {
+    any Stations.reports(_, _, _, _) returned reports {
+      identical(readings, metar.readings(reports, start, history.hour_count))
+    }
+  }
+
   reports = server.reports(station, start, start + 1h * history.hour_count) catch e {
     Log.line("beds: can't get the reports of {station}: {e}")
     return none
@@ -90,6 +97,11 @@ fn read_station(server: Stations, station: Str, start: Moment) -> (Text, Reading
 }
 
 fn read_forecast(setup: Setup, past: History) -> Forecast {
+  // No bed waits for rain that the server didn't forecast, from the hour where the history ends.
+  claim result.hours_until_rain() is none or any forecast.fetch(_, _, _, start) returned coming {
+    start == past.end() and identical(result, coming)
+  }
+
   forecast.fetch(setup.forecaster, setup.yard.latitude, setup.yard.longitude, past.end()) catch e {
     Log.line("beds: can't get the forecast: {e}")
     forecast.guess(past)
@@ -98,6 +110,17 @@ fn read_forecast(setup: Setup, past: History) -> Forecast {
 
 // Returns whether every source answered.
 fn run(file: Path) -> Bool {
+  // Every bed is judged by the combined history, and by the forecast that follows on from it.
+  claim before plan.for_bed(_, _, conditions) {
+    last history.combine returned some(past) and identical(conditions.past, past)
+  }
+
+  claim before plan.for_bed(_, _, conditions) {
+    last read_forecast(_, past) returned coming
+      and identical(conditions.past, past)
+      and identical(conditions.coming, coming)
+  }
+
   now = Clock.now()
   setup = read_setup(file, now) catch e { fail Failure.bad_input("{e}") }
   yard = setup.yard
