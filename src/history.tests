@@ -14,3 +14,64 @@ test "silent stations give no history" {
   expect combine(Moment.epoch(), [station([])]) is none
   expect combine(Moment.epoch(), []) is none
 }
+
+// ## From the rain that fell to the history
+
+type HourOfStorm = Int where 0 <= it < 72
+data Shower { hour: HourOfStorm, hundredths: u8 }
+data Outage { from: HourOfStorm, hours: HourOfStorm }
+
+// A station's reports of `fell`, in hundredths of an inch, with the longer totals on their
+// schedule.
+fn sent_reports(fell: [Int], outages: [Outage]) -> List<Report> {
+  var reports = List<Report>()
+  for end in 1..=fell.size {
+    if outages.any(outage => outage.from < end <= outage.from + outage.hours) { continue }
+    reports.push(Report {
+      station: "KBOS",
+      unix_time: end * 3600 - 360,
+      kind: "METAR",
+      raw: "RMK AO2",
+      celsius: 20.0,
+      rain_1h: inches(fell, end, 1),
+      rain_3h: if end % 6 == 3 { inches(fell, end, 3) } else { none },
+      rain_6h: if end % 6 == 0 { inches(fell, end, 6) } else { none },
+      rain_24h: if end % 24 == 0 { inches(fell, end, 24) } else { none },
+    })
+  }
+
+  reports
+}
+
+// A station leaves out an amount of 0.
+fn inches(fell: [Int], end: Int, length: Int) -> F64? {
+  hundredths = fell[end - length..end].sum()
+  if hundredths == 0 { none } else { F64(hundredths) / 100.0 }
+}
+
+test "whichever reports three stations lose, no day gains rain and no wet hour is dry" (
+  showers: List<Shower>,
+  outages: [List<Outage>; 3],
+) {
+  var fell = List.filled(72, 0)
+  for shower in showers { fell[shower.hour] = shower.hundredths }
+  sent = outages.map(lost => sent_reports(fell, lost))
+  stations = sent.map(reports => metar.readings(reports, Moment.epoch(), hour_count))
+  past = combine(Moment.epoch(), stations) else {
+    expect sent.all(reports => reports.is_empty())
+    return
+  }
+
+  for hour, hundredths in fell {
+    if hundredths > 0 { expect past.rain[hour] != 0 }
+  }
+
+  for start in 0..72 by 24 {
+    counted = rain.known_rain(past.rain[start..start + 24])
+    real = fell[start..start + 24].sum() * 254
+    has_daily_total = sent[0].any(report => report.unix_time == (start + 24) * 3600 - 360)
+    expect if has_daily_total { counted == real } else { counted <= real }
+  }
+
+  expect past.rain[72..].all(depth => depth is none)
+}
