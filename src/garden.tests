@@ -27,6 +27,14 @@ test "a watering is at local time, or at the start of its day" {
   expect Watering { ..watering, at: none }.moment(boston) == time.parse("2027-06-01T04:00:00Z")
 }
 
+test "a time that a clock change makes unclear is the earliest that she can have meant" {
+  boston = zone.parse_posix("EST5EDT,M3.2.0,M11.1.0") else panic("that's a zone")
+  for (day, clock, meant) in [("11-07", "01:30", "05:30"), ("03-14", "02:30", "06:30")] {
+    watering = parse(sample.replace("06-01", day).replace("18:30", clock)).beds[0].watered[0]
+    expect watering.moment(boston) == time.parse("2027-{day}T{meant}:00Z")
+  }
+}
+
 test "a can of 10 liters puts 4 mm on 2.5 square meters" {
   can = Can { liters: 10, area_m2: 2.5 }
   expect can.poured(1) == 4000 and can.poured(0.5) == 2000

@@ -32,6 +32,8 @@ fn usual_reports(station: Str) -> List<Report> {
 shared type Weather {
   reports: List<Report> = usual_reports("KAAA") + usual_reports("KBBB"),
   rain_in: Int? = 72,
+  refusals: Int = 0,  // of KAAA's page that has the shower
+  slow_station: Text? = none,
 }
 
 fn Weather.lose(edit self, station: Str, hours_ago: Int) {
@@ -46,11 +48,31 @@ fn Weather.place(edit self, station: Str, latitude: F64, longitude: F64, raw: St
 
 fn Weather.expect_rain(edit self, hours: Int?) { @rain_in = hours }
 
+fn Weather.refuse_page(edit self, times: Int) { @refusals = times }
+fn Weather.slow_down(edit self, station: Str) { @slow_station = station }
+
+fn Weather.shower(edit self, station: Str, hours_ago: Int, inches: F64) {
+  @lose(station, hours_ago)
+  @reports.push(Report { ..routine(station, hours_ago), rain_1h: inches })
+}
+
+fn Weather.observations(edit self, query: Map<Text, Text>) -> FakeResponse {
+  station = query.get("ids") else return page_of(@reports, query)
+  if @refusals > 0 and station == "KAAA" and query["date"] == "2027-02-27T09:00:00Z" {
+    @refusals -= 1
+    return FakeResponse { status: 503 }
+  }
+
+  FakeResponse {
+    ..page_of(@reports, query),
+    delay_ms: if @slow_station == station { 900 } else { 0 },
+  }
+}
+
 Weather is Peers {
   fn respond(edit self, request: PeerRequest) -> FakeResponse {
     match request.route {
-      ["GET", "api", "data", "metar"] if request.peer == "stations" =>
-        page_of(@reports, request.query)
+      ["GET", "api", "data", "metar"] if request.peer == "stations" => @observations(request.query)
       ["GET", "v1", "forecast"] if request.peer == "forecast" => {
         expect request.query["latitude"] == "30.25" and request.query["longitude"] == "-90.5"
         expect request.query["timeformat"] == "unixtime"
@@ -90,6 +112,9 @@ fn forecast_with(rain_in: Int?) -> Text {
     .finish()
   "\{\"hourly\": {hourly}\}"
 }
+
+const empty_forecast = `{"hourly": {"time": [], "temperature_2m": [], "precipitation": [], `
+  + `"precipitation_probability": []}}`
 
 with Peers = Weather {}
 
@@ -156,6 +181,62 @@ test "a neighbor stands in for a station that missed the shower" {
   })
 }
 
+test "the nearest station is believed, whichever answers first" {
+  with_servers(() => {
+    Peers.shower("KAAA", 2, 0.1)
+    Peers.shower("KBBB", 2, 0.3)
+    Peers.slow_down(each("KAAA", "KBBB"))
+    expect run_command("garden.json").stdout.contains("from KAAA, KBBB: 15.2 mm\n")
+  })
+}
+
+test "the history has its first and last hours, and none from before" {
+  with_servers(() => {
+    Peers.shower("KAAA", 0, 0.1)
+    Peers.shower("KAAA", 335, 0.2)
+    Peers.shower("KAAA", 336, 4.0)
+    expected = """
+      Rain in the last 14 days, from KAAA, KBBB: 20.3 mm
+        Mon 15 Feb  5.1 mm
+        Sat 27 Feb  12.7 mm
+        Mon 1 Mar   2.5 mm
+
+      """
+    expect run_command("garden.json").stdout.starts_with(expected)
+  })
+}
+
+test "a page is tried three times, and then its station is left out" {
+  with_servers(() => {
+    usual = run_command("garden.json")
+    Peers.refuse_page(2)
+    expect run_command("garden.json") == usual
+
+    Peers.refuse_page(3)
+    outcome = run_command("garden.json")
+    expect outcome.exit_code == 1
+      and outcome.stderr.starts_with("beds: can't get the reports of KAAA: ")
+    expect outcome.stdout == usual.stdout.replace("KAAA, ", "")
+  })
+}
+
+test "a day that every station missed is shown as unknown, and not as 0 mm" {
+  with_servers(() => {
+    for hours_ago in 9..33 {
+      Peers.lose("KAAA", hours_ago)
+      Peers.lose("KBBB", hours_ago)
+    }
+
+    expected = """
+      Rain in the last 14 days, from KAAA, KBBB: 12.7 mm, and 24 hours unknown
+        Sat 27 Feb  12.7 mm
+        Sun 28 Feb  24 hours unknown
+
+      """
+    expect run_command("garden.json").stdout.starts_with(expected)
+  })
+}
+
 test "an hour that every station missed is unknown, and leaves a dry bed in doubt" {
   with_servers(() => {
     Peers.lose("KAAA", 2)
@@ -189,7 +270,12 @@ test "with no forecast, there's still advice, and no bed waits for rain" {
   with_servers(() => {
     set_peer_behavior(
       "forecast",
-      each(Behavior { response: :status(503) }, Behavior { body: "[]" }, Behavior { delay: 1m }),
+      each(
+        Behavior { response: :status(503) },
+        Behavior { body: "[]" },
+        Behavior { delay: 1m },
+        Behavior { body: empty_forecast },
+      ),
     )
     outcome = run_command("garden.json")
     expect outcome.exit_code == 1 and outcome.stderr.contains("beds: can't get the forecast: ")
@@ -241,6 +327,15 @@ test "a distant station isn't taken for a nearby one" {
   })
 }
 
+test "if the search for stations fails, there's no advice" {
+  with_servers(() => {
+    set_peer_behavior("stations", Behavior { response: :status(503) })
+    outcome = run_with_edit(`"KAAA", "KBBB"`, "")
+    expect outcome.exit_code == 3 and outcome.stdout == ""
+    expect outcome.stderr.starts_with("beds: can't look for nearby stations: ")
+  })
+}
+
 test "a station with no reports is named, and the others are used" {
   with_servers(() => {
     outcome = run_with_edit("KAAA", "KZZZ")
@@ -287,7 +382,12 @@ test "whatever fails, the shower isn't counted twice and the thirsty bed doesn't
   with_servers(() => {
     // A clock that jumps looks like a run at another time, which rightly has other figures.
     outcome = simulate(except: [:clock_jump], () => run_command("garden.json"))
-    if outcome.exit_code > 1 { return }
+    if outcome.exit_code == 137 { return }  // The simulation killed it.
+    if outcome.exit_code > 1 {
+      expect outcome.exit_code <= 3 and outcome.stderr.contains("beds: ")
+      return
+    }
+
     expect outcome.stdout.contains(": 12.7 mm\n  Sat 27 Feb  12.7 mm\n")
     cans = if outcome.stdout.contains("There's no forecast") { 8 } else { 5 }
     expect outcome.stdout.contains("27%  water now: {cans} cans\n")
