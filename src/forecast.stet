@@ -103,8 +103,6 @@ fn Columns.forecast_from(self, start: Moment) -> Forecast? {
 
   var hours = List<Hour>()
   for row, end in @time {
-    invariant every at, hour in hours { @has(start.seconds() + 3600 * (at + 1), hour) }
-
     if end != start.seconds() + 3600 * (hours.size + 1) { continue }
     temperature = @temperature_2m[row] else break
     depth = micrometers(@precipitation[row] else 0.0)

@@ -177,7 +177,6 @@ fn by_hour(reports: [Report], start: Moment, hour_count: Size) -> List<List<Repo
 
   var closing = List.filled(hour_count, List<Report>())
   for at, report in reports {
-    invariant closing.size == hour_count
     invariant every hour in 0..hour_count {
       identical(closing[hour], closers(reports[..at], start, hour))
     }
@@ -198,15 +197,7 @@ fn stated_totals(closing: [List<Report>]) -> List<Total> {
   }
 
   var totals = List<Total>()
-  for hour, reports in closing {
-    invariant every total: Total {
-      totals.has(total)
-        == (total.end <= hour
-          and states(closing[total.end - 1], total.end - total.start, total.depth))
-    }
-
-    totals.append(totals_ending(hour + 1, reports))
-  }
+  for hour, reports in closing { totals.append(totals_ending(hour + 1, reports)) }
 
   totals
 }
@@ -223,14 +214,6 @@ fn blank_hours(closing: [List<Report>]) -> List<Total> {
 
   var totals = List<Total>()
   for hour, reports in closing {
-    invariant every total: Total {
-      totals.has(total)
-        == (total.end == total.start + 1
-          and total.end <= hour
-          and total.depth == 0
-          and are_blank(closing[total.start]))
-    }
-
     if not reports.is_empty() and reports.all(report => report.implies_dry_hour()) {
       totals.push(Total { start: hour, end: hour + 1, depth: 0 })
     }

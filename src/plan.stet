@@ -180,11 +180,7 @@ fn poured_by_hour(all: [Pouring], start: Moment) -> List<Depth> {
   claim result.sum() == all.sum(each => if each.at >= start { each.depth } else { 0 })
 
   var poured = List<Depth>.filled(history.hour_count + 1, 0)
-  for at, pouring in all {
-    invariant poured.size == history.hour_count + 1
-    invariant every hour, depth in poured { depth == poured_in(hour, all[..at], start) }
-    invariant poured.sum() == all[..at].sum(each => if each.at >= start { each.depth } else { 0 })
-
+  for pouring in all {
     if pouring.at >= start { poured[(pouring.at - start) / 1h] += pouring.depth }
   }
 

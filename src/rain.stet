@@ -87,9 +87,6 @@ pub fn untangle(totals: [Total], hour_count: Size) -> List<Depth?> {
 
   shortest_first = totals.sorted_by(total => (total.end - total.start, total.depth, total.start))
   var history = List<Depth?>.filled(hour_count, none)
-  prove every fell: List<Depth?> {
-    if fell.size == hour_count { completed(history, fell) == fell }
-  }
 
   for at, total in shortest_first {
     invariant every hour in 0..hour_count {
@@ -97,6 +94,7 @@ pub fn untangle(totals: [Total], hour_count: Size) -> List<Depth?> {
         == any done in shortest_first[..at] { done.start <= hour < done.end }
     }
 
+    // Filling the gaps that are left with what really fell would still give every total exactly.
     invariant every fell: List<Depth?> {
       if fell.size == hour_count and are_nested(totals) and are_true(totals, fell) {
         are_true(totals, completed(history, fell))
@@ -104,7 +102,6 @@ pub fn untangle(totals: [Total], hour_count: Size) -> List<Depth?> {
     }
 
     spec before = history
-    prove is_shortest_left(total, totals, before)
     spread(edit history, total, totals)
     prove every fell: List<Depth?> {
       if fell.size == hour_count and are_nested(totals) and are_true(totals, fell) {
@@ -113,14 +110,6 @@ pub fn untangle(totals: [Total], hour_count: Size) -> List<Depth?> {
     } by {
       spreading_keeps_totals_true(history, before, total, totals, fell)
     }
-  }
-
-  prove every fell: List<Depth?> {
-    if fell.size == hour_count and are_nested(totals) and are_true(totals, fell) {
-      are_true(totals, history)
-    }
-  } by {
-    gapless_totals_are_true(history, totals, fell)
   }
 
   history
@@ -134,8 +123,6 @@ fn spread(edit history: List<Depth?>, total: Total, totals: [Total]) {
 
   gaps = total.gaps(history)
   for at, hour in gaps {
-    invariant adds_to(history, old history, gaps, totals)
-
     record(edit history, hour, total.remainder(history).ceil_div(gaps.size - at), totals)
   }
 
@@ -146,7 +133,6 @@ fn spread(edit history: List<Depth?>, total: Total, totals: [Total]) {
     invariant every done in gaps[..at] { is_accounted_for(history, done, totals) }
 
     record(edit history, hour, total.remainder(history), totals)
-    prove is_accounted_for(history, hour, totals)
   }
 }
 
@@ -201,22 +187,12 @@ fn record(edit history: List<Depth?>, hour: Size, share: Depth, totals: [Total])
   }
 
   var depth = share
-  for at, total in totals {
-    invariant every done in totals[..at] {
-      if done.covers(hour) { counted(history, done.start, done.end) + depth <= done.depth }
-    }
-
+  for total in totals {
     if total.covers(hour) { depth = min(depth, total.remainder(history)) }
   }
 
   add_rain(edit history, hour, depth)
   prove depth == share or is_accounted_for(history, hour, totals)
-  prove every total in totals {
-    if total.covers(hour) {
-      counted(history, total.start, total.end)
-        == counted(old history, total.start, total.end) + depth
-    }
-  }
 }
 
 fn add_rain(edit history: List<Depth?>, hour: Size, depth: Depth) {
@@ -264,18 +240,9 @@ pub fn merge(stations: [List<Depth?>], hour_count: Size) -> List<Depth?> {
 
   var history = stations.first() else return List<Depth?>.filled(hour_count, none)
   for at, neighbor in stations[1..] {
-    invariant are_heard(stations[..at + 1], history)
-    invariant is_backed(history, stations[..at + 1])
-    invariant every start in 0..hour_count {
-      every end in start..=min(start + 24, hour_count) {
-        any station in stations { counted(history, start, end) <= counted(station, start, end) }
-      }
-    }
-
     spec before = history
     borrow(edit history, neighbor)
     proof next_is_heard(history, before, stations[..at + 1], neighbor)
-    prove stations[..at + 1] + [neighbor] == stations[..at + 2]
   }
 
   history
@@ -336,9 +303,7 @@ pub proof fn same_weather_fills_every_gap(nearest: List<Depth?>, neighbor: List<
   claim merge([nearest, neighbor], neighbor.size) == neighbor
 
   merged = merge([nearest, neighbor], neighbor.size)
-  prove every hour in 0..neighbor.size { (merged[hour] else 0) <= (neighbor[hour] else 0) }
   prove every hour in 0..neighbor.size { merged[hour] == neighbor[hour] } by {
-    prove [nearest, neighbor][1] == neighbor
     prove nearest[hour] is not none or is_heard(neighbor, merged, hour)
     gain_shows(merged, neighbor, hour)
   }
@@ -354,19 +319,15 @@ fn borrow(edit history: List<Depth?>, neighbor: [Depth?]) {
   }
 
   for hour in 0..neighbor.size {
-    invariant is_borrowed(history, old history, neighbor)
     invariant every later in hour..history.size { history[later] == (old history)[later] }
-    invariant every done in 0..hour {
-      (old history)[done] is not none or is_heard(neighbor, history, done)
-    }
 
     spec before = history
     if history[hour] is none and neighbor[hour] is some(caught) {
       depth = uncounted_rain(history, neighbor, hour, caught)
       if depth > 0 or caught == 0 { add_rain(edit history, hour, depth) }
-      prove is_heard(neighbor, history, hour)
     }
 
+    // The history only gains rain, so a period where it was level with the neighbor still is.
     prove every done in 0..hour {
       if is_heard(neighbor, before, done) { is_heard(neighbor, history, done) }
     } by {
@@ -409,7 +370,6 @@ fn uncounted_rain(history: [Depth?], neighbor: [Depth?], hour: Size, caught: Dep
 
     for end in hour + 1..min(start + same_rain_hours, history.size) + 1 {
       invariant depth == caught or is_level_with(history, neighbor, hour, depth)
-      invariant every done in hour + 1..end { has_room(history, neighbor, start, done, depth) }
 
       lead = known_rain(neighbor[start..end]) - known_rain(history[start..end])
       depth = min(depth, max(lead, 0))

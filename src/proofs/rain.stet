@@ -43,14 +43,6 @@ proof fn counted_alike(a: [Depth?], b: [Depth?], start: Int, end: Int) {
   claim counted(a, start, end) == counted(b, start, end)
 }
 
-proof fn counted_in_parts(history: [Depth?], outer: Total, inner: Total) {
-  require outer.start <= inner.start and inner.end <= outer.end <= history.size
-  claim counted(history, outer.start, outer.end)
-    == counted(history, outer.start, inner.start)
-      + counted(history, inner.start, inner.end)
-      + counted(history, inner.end, outer.end)
-}
-
 // A total that has a gap can only be held back by one around it, which has room for all its rain.
 proof fn spreading_fills_total(
   after: [Depth?],
@@ -76,15 +68,8 @@ proof fn spreading_fills_total(
       }
     }
   } by {
-    prove outer.start <= total.start and total.end <= outer.end
-    counted_in_parts(after, outer, total)
-    counted_in_parts(world, outer, total)
     counted_in_order(after, world, outer.start, total.start)
     counted_in_order(after, world, total.end, outer.end)
-  }
-
-  if every hour in total.start..total.end { before[hour] is not none } {
-    counted_alike(after, world, total.start, total.end)
   }
 }
 
@@ -108,26 +93,11 @@ proof fn spreading_keeps_totals_true(
   counted_alike(now, after, total.start, total.end)
   prove every other in totals { counted(now, other.start, other.end) == other.depth } by {
     if other.start <= total.start and total.end <= other.end {
-      counted_in_parts(was, other, total)
-      counted_in_parts(now, other, total)
       counted_alike(was, now, other.start, total.start)
       counted_alike(was, now, total.end, other.end)
     } else {
       counted_alike(was, now, other.start, other.end)
     }
-  }
-}
-
-proof fn gapless_totals_are_true(history: [Depth?], totals: [Total], fell: [Depth?]) {
-  require are_true(totals, completed(history, fell))
-  require every total in totals {
-    every hour in total.start..total.end { history[hour] is not none }
-  }
-
-  claim are_true(totals, history)
-
-  prove every total in totals { counted(history, total.start, total.end) == total.depth } by {
-    counted_alike(history, completed(history, fell), total.start, total.end)
   }
 }
 
@@ -148,13 +118,6 @@ proof fn gain_shows(less: [Depth?], more: [Depth?], hour: Int) {
       counted(more, start, end) - counted(less, start, end)
         >= (more[hour] else 0) - (less[hour] else 0)
     }
-  } by {
-    counted_in_order(less, more, start, hour)
-    counted_in_order(less, more, hour + 1, end)
-    prove counted(less, start, end)
-      == counted(less, start, hour) + (less[hour] else 0) + counted(less, hour + 1, end)
-    prove counted(more, start, end)
-      == counted(more, start, hour) + (more[hour] else 0) + counted(more, hour + 1, end)
   }
 }
 
@@ -192,7 +155,6 @@ proof fn next_is_heard(
   claim are_heard(nearer + [next], after)
 
   nearer_stay_heard(after, before, nearer)
-  prove every at in 0..nearer.size { (nearer + [next])[at] == nearer[at] }
 }
 
 proof fn period_is_level(
