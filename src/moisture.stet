@@ -28,6 +28,10 @@ spec fn level_after_hour(capacity: Capacity, level: Int, hour: Hour, fell: Int) 
   bucket.level_after_drying(capacity, min(level + hour.watering + fell, capacity), hour.demand)
 }
 
+pub spec fn are_downpours(missed: [Depth], hours: [Hour], capacity: Capacity) -> Bool {
+  missed.size == hours.size and every depth in missed { depth >= capacity }
+}
+
 // Follows a bed that was half full before the first hour.
 pub fn carry(capacity: Capacity, hours: [Hour]) -> Moisture {
   claim result.driest.capacity == capacity == result.wettest.capacity
@@ -40,6 +44,14 @@ pub fn carry(capacity: Capacity, hours: [Hour]) -> Moisture {
   // Only a missing report leaves any doubt.
   claim result.driest.level == real_level(capacity, capacity / 2, hours, [])
   claim if hours.all(hour => hour.rain is not none) { result.wettest.level == result.driest.level }
+
+  // The range is no wider than it has to be: a downpour in each unreported hour reaches its wet
+  // end.
+  claim every missed: List<Depth> {
+    if are_downpours(missed, hours, capacity) {
+      result.wettest.level == real_level(capacity, capacity / 2, hours, missed)
+    }
+  }
 
   // Half full is only a guess. If it's wrong, the range is out by no more, and in the same
   // direction.

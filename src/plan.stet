@@ -27,7 +27,7 @@ pub fn for_bed(bed: Bed, yard: Garden, conditions: Conditions) -> Plan? {
     poured_in(history.hour_count, pourings(bed, yard, conditions.local), conditions.past.start)
   spec ahead = outlook(bed, yard, conditions)
 
-  // Whatever fell in the unreported hours, the bed is within its range, and its capacity.
+  // Whatever fell in the unreported hours, the bed is within its range, and may be at either end.
   claim if result is some(plan) {
     plan.moisture.driest.capacity == capacity == plan.moisture.wettest.capacity
       and plan.moisture.driest.level == level_now(capacity, hours, [], just_poured)
@@ -38,8 +38,13 @@ pub fn for_bed(bed: Bed, yard: Garden, conditions: Conditions) -> Plan? {
       }
   }
 
-  // The advice is for this bed, this can and this forecast, so all that `advise` claims is true of
-  // it.
+  claim every missed: List<Depth> {
+    if result is some(plan) and moisture.are_downpours(missed, hours, capacity) {
+      plan.moisture.wettest.level == level_now(capacity, hours, missed, just_poured)
+    }
+  }
+
+  // The advice is for this bed, can and forecast, so all that `advise` claims is true of it.
   claim if result is some(plan) {
     plan.advice
       == advice.advise(plan.moisture, ahead, Can { liters: yard.can_liters, area_m2: bed.area_m2 })
