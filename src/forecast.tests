@@ -55,6 +55,7 @@ test "a forecast stops at a missing hour or temperature" {
 }
 
 test "a forecast that's stale, or starts late, is no use" {
+  expect two_days().from_hour(23)?.hours.size == 24
   expect two_days().from_hour(24) is none
   expect two_days().from_hour(-2) is none
 }

@@ -9,6 +9,10 @@ fn complaint(from: Str, to: Str) -> Text {
 
 test "30 cm of loam holds 51 mm" { expect parse(sample).beds[0].capacity() == 51_000 }
 
+test "each soil holds between 5% and 25% of its depth for roots" {
+  expect Soil.all.all(soil => 500 <= soil.holds <= 2500)
+}
+
 test "a mistake is reported with its place" {
   expect complaint("2.5", "0").contains("beds[0].area_m2")
   expect complaint("7.5", "0").contains("can_liters")

@@ -190,6 +190,17 @@ test "the nearest station is believed, whichever answers first" {
   })
 }
 
+test "a report from another station than the one that was asked for is ignored" {
+  with_servers(() => {
+    set_peer_behavior("stations", Behavior { body: json.encode([routine("KBBB", 0)]) })
+    outcome = run_command("garden.json")
+    expect outcome.stderr == "beds: KAAA has no reports\n"
+    expect outcome.stdout.starts_with(
+      "Rain in the last 14 days, from KBBB: 0.0 mm, and 335 hours unknown\n"
+    )
+  })
+}
+
 test "the history has its first and last hours, and none from before" {
   with_servers(() => {
     Peers.shower("KAAA", 0, 0.1)

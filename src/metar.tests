@@ -24,6 +24,7 @@ test "a missing or senseless amount isn't a dry hour" {
     Report { ..at(54), raw: "KBOS RMK AO2 PNO" },
     Report { ..at(54), raw: "KBOS RMK AO2 P0000 PNO", rain_1h: 0.0 },
     Report { ..at(54), raw: "EGLL NOSIG" },
+    Report { ..at(54), raw: "KAO2 RMK AO1" },
     Report { ..at(54), raw: none },
     Report { ..at(54), weather: "+TSRA BR" },
     Report { ..at(54), rain_1h: -9999.0 },
@@ -94,6 +95,15 @@ test "rain that may be from outside the history is left out" {
 
 test "a trace adds nothing" {
   expect rain_in([Report { ..at(54), rain_1h: 0.005 }], 1) == [0]
+}
+
+test "a faulty lightning sensor or a station's name doesn't make its gauge broken" {
+  expect rain_in([Report { ..at(54), raw: "KPNO RMK AO2 TSNO" }], 1) == [0]
+}
+
+test "of an hour's two temperatures, the warmer counts" {
+  reports = [Report { ..at(45), celsius: 21.0 }, Report { ..at(55), celsius: 19.0 }]
+  expect readings(reports, Moment.epoch(), 1).temperature == [21.0]
 }
 
 test "a broken thermometer is no reading" {
