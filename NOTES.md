@@ -2,7 +2,7 @@
 
 ## Open questions
 - **Which servers?** SPEC.md names none. Observations are read as the Aviation Weather Center's METAR JSON, which has the overlapping totals that it describes, and the forecast as Open-Meteo's. Both formats were written from memory, with no network, and have only met fakes. Try them against the live services before relying on the advice.
-- **How wet is a bed when the history begins?** Nothing is saved between runs. Each run looks back 14 days, and supposes that every bed was half full then. The error fades as the bed dries out or overflows.
+- **How wet is a bed when the history begins?** Nothing is saved between runs. Each run looks back 14 days, and supposes that every bed was half full then. The error fades as the bed dries out or overflows, but until then a bed that was drier can be told to wait too long. Starting from a range of empty to full would be safe, at the cost of wider ranges, more cans and more "feel the soil". Is that wanted, or a way for her to say how wet a bed was?
 
 ## Rules that must always hold
 1. The same rain is never counted twice, whether two totals or two stations report it.
@@ -23,7 +23,7 @@ Rain
 Beds
 - A bed is thirsty below half full, and then dries more slowly.
 - Drying follows Oudin's formula. A crop's thirst grows evenly from half a lawn's at planting to its full rate.
-- An hour with no temperature counts as the warmest of the 14 days.
+- Of a station's two temperatures for an hour, the warmer counts. An hour with no temperature counts as the warmest of the 14 days.
 - A watering with no time is at the start of its day. One in the future is refused, and one from before the 14 days is ignored.
 
 Advice
