@@ -72,6 +72,16 @@ test "the forecast's heat, and not the past's, decides whether a bed lasts until
   expect for_bed(bed, yard(), with_forecast(35.0, 48))?.advice == :water_later(38, 3)
 }
 
+test "a bed that may have been empty when the history began doesn't wait for rain" {
+  bed = lettuces([watering("2027-02-28T12:00:00", 10)])
+  expect for_bed(bed, yard(), with_forecast(25.0, 48))?.advice is some(:check_soil(_))
+}
+
+test "a bed that was soaked just before the history began isn't watered unseen" {
+  bed = lettuces([watering("2027-02-15T08:00:00", 60)])
+  expect for_bed(bed, yard(), with_forecast(25.0, 48))?.advice is some(:check_soil(_))
+}
+
 test "a seedling needs less than a grown crop, and a bed has no plan until it's planted" {
   today = Bed { ..lettuces(), planted: date("2027-03-01") }
   expect for_bed(lettuces(), yard(), with_forecast(25.0, 72))?.advice == :water(14)
