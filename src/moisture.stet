@@ -36,9 +36,9 @@ pub spec fn are_downpours(missed: [Depth], hours: [Hour], capacity: Capacity) ->
 pub fn carry(capacity: Capacity, hours: [Hour]) -> Moisture {
   claim result.driest.capacity == capacity == result.wettest.capacity
 
-  // A missing report is never read as a dry hour: whatever fell then, the answer allows for it.
-  claim every missed: List<Depth> {
-    result.driest.level <= real_level(capacity, capacity / 2, hours, missed) <= result.wettest.level
+  // The answer allows for whatever the bed held at first, and whatever fell in an unreported hour.
+  claim every first: Depth, missed: List<Depth> {
+    result.driest.level <= real_level(capacity, first, hours, missed) <= result.wettest.level
   }
 
   // Only a missing report leaves any doubt.

@@ -27,20 +27,21 @@ pub fn for_bed(bed: Bed, yard: Garden, conditions: Conditions) -> Plan? {
     poured_in(history.hour_count, pourings(bed, yard, conditions.local), conditions.past.start)
   spec ahead = outlook(bed, yard, conditions)
 
-  // Whatever fell in the unreported hours, the bed is within its range, and may be at either end.
+  // Whatever it held at first, and whatever fell in the unreported hours, the bed is within its
+  // range, and may be at either end.
   claim if result is some(plan) {
     plan.moisture.driest.capacity == capacity == plan.moisture.wettest.capacity
-      and plan.moisture.driest.level == level_now(capacity, hours, [], just_poured)
-      and every missed: List<Depth> {
+      and plan.moisture.driest.level == level_now(capacity, capacity / 2, hours, [], just_poured)
+      and every first: Depth, missed: List<Depth> {
         plan.moisture.driest.level
-          <= level_now(capacity, hours, missed, just_poured)
+          <= level_now(capacity, first, hours, missed, just_poured)
           <= plan.moisture.wettest.level
       }
   }
 
   claim every missed: List<Depth> {
     if result is some(plan) and moisture.are_downpours(missed, hours, capacity) {
-      plan.moisture.wettest.level == level_now(capacity, hours, missed, just_poured)
+      plan.moisture.wettest.level == level_now(capacity, capacity / 2, hours, missed, just_poured)
     }
   }
 
@@ -52,8 +53,9 @@ pub fn for_bed(bed: Bed, yard: Garden, conditions: Conditions) -> Plan? {
 
   // A bed that's told to wait for rain has rain coming, and is still half full when it has fallen.
   claim if result is some(plan) and plan.advice is :wait_for_rain {
-    conditions.coming.hours_until_rain() is some(wait) and every missed: List<Depth> {
-      level_now(capacity, hours, missed, just_poured) - ahead.demand[..wait].sum() >= capacity / 2
+    conditions.coming.hours_until_rain() is some(wait) and every first: Depth, missed: List<Depth> {
+      level_now(capacity, first, hours, missed, just_poured) - ahead.demand[..wait].sum()
+        >= capacity / 2
     }
   }
 
@@ -74,14 +76,15 @@ pub fn for_bed(bed: Bed, yard: Garden, conditions: Conditions) -> Plan? {
   }
 }
 
-// The level of a bed that was half full before these hours, and has just been watered.
+// The level of a bed that held `first` before these hours, and has just been watered.
 spec fn level_now(
   capacity: Capacity,
+  first: Depth,
   hours: [moisture.Hour],
   missed: [Depth],
   just_poured: Int,
 ) -> Int {
-  min(moisture.real_level(capacity, capacity / 2, hours, missed) + just_poured, capacity)
+  min(moisture.real_level(capacity, first, hours, missed) + just_poured, capacity)
 }
 
 fn past_hours(bed: Bed, yard: Garden, conditions: Conditions) -> List<moisture.Hour> {
