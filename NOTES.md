@@ -2,7 +2,7 @@
 
 ## Open questions
 - **Which servers?** SPEC.md names none. Observations are read as the Aviation Weather Center's METAR JSON, which has the overlapping totals that it describes, and the forecast as Open-Meteo's. Both formats were written from memory, with no network, and have only met fakes. Try them against the live services before relying on the advice.
-- **How wet is a bed when the history begins?** Nothing is saved between runs. Each run looks back 14 days, and supposes that every bed was half full then. The error fades as the bed dries out or overflows, but until then a bed that was drier can be told to wait too long. Starting from a range of empty to full would be safe, at the cost of wider ranges, more cans and more "feel the soil". Is that wanted, or a way for her to say how wet a bed was?
+- **Should she be able to say how wet a bed is?** Nothing is saved between runs, so each bed starts the 14 days as anything from empty to full. That keeps rule 4, but a bed that hasn't been filled since is often answered with "feel the soil". In a rough model of 30 cm of loam, that was about one day in four in summer, and two in three in cool weather. A line in her file such as "moist on 3 May", or a level saved between runs, would narrow the range.
 
 ## Rules that must always hold
 1. The same rain is never counted twice, whether two totals or two stations report it.

@@ -14,7 +14,7 @@ pub data Outlook { demand: List<Depth>, rain_in: Size? }
 
 pub type Advice =
   | water(cans: Int)
-  | check_soil(cans: Int)  // It needs these cans, unless it rained in an unreported hour.
+  | check_soil(cans: Int)  // It needs these cans, unless it's near the wet end of its range.
   | water_later(hours: Size, cans: Int)
   | wait_for_rain
   | has_enough  // It outlasts the forecast, with no rain.
@@ -95,7 +95,7 @@ pub fn advise(moisture: Moisture, outlook: Outlook, can: Can) -> Advice {
     moisture.wettest != driest and not stays_half_full(driest, outlook.demand[..24])
   }
 
-  // She's never told outright to water a bed that unreported rain may have kept for a day, or until
+  // She's never told outright to water a bed that may last for a day, or until
   // the rain, wherever in its range the bed really is.
   claim every real: Bucket {
     if result is :water(_)

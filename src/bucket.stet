@@ -52,13 +52,6 @@ pub proof fn wetter_stays_wetter(capacity: Capacity, drier: Int, wetter: Int, de
   }
 }
 
-pub proof fn wetter_loses_more(capacity: Capacity, drier: Int, wetter: Int, demand: Depth) {
-  claim if 0 <= drier <= wetter {
-    drier - level_after_drying(capacity, drier, demand)
-      <= wetter - level_after_drying(capacity, wetter, demand)
-  }
-}
-
 test "a bed overflows, and dries more slowly once it's half empty" {
   var bed = Bucket.empty(1000)
   bed.fill(5000)

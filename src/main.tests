@@ -157,7 +157,7 @@ test "each bed is told how many cans it needs, or that it can wait" {
     Rain is likely by Thu 4 Mar 09:00.
 
     Bed       Moisture  Advice
-    Tomatoes       27%  water now: 5 cans
+    Tomatoes    19-43%  water now: 6 cans
     Peas           85%  can wait for the rain
     Salad          70%  can wait until Tue 2 Mar 12:00, then 2 cans
     Beans               not planted until 2027-03-02
@@ -254,7 +254,9 @@ test "an hour that every station missed is unknown, and leaves a dry bed in doub
     Peers.lose("KBBB", 2)
     printed = run_command("garden.json").stdout
     expect printed.contains("  Mon 1 Mar   0.0 mm, and 1 hour unknown\n")
-    expect printed.contains("Tomatoes    27-99%  feel the soil: 5 cans now, unless")
+    expect printed.contains(
+      "Tomatoes    19-99%  feel the soil: 6 cans now, unless it's still moist\n"
+    )
     expect printed.contains("Peas        85-99%  can wait for the rain\n")
   })
 }
@@ -273,7 +275,7 @@ test "with no rain coming, a thirsty bed is filled" {
     Peers.expect_rain(none)
     printed = run_command("garden.json").stdout
     expect printed.contains("No useful rain is likely by Sun 7 Mar 23:00.\n")
-    expect printed.contains("27%  water now: 8 cans\n")
+    expect printed.contains("19-43%  water now: 9 cans\n")
   })
 }
 
@@ -291,7 +293,7 @@ test "with no forecast, there's still advice, and no bed waits for rain" {
     outcome = run_command("garden.json")
     expect outcome.exit_code == 1 and outcome.stderr.contains("beds: can't get the forecast: ")
     expect outcome.stdout.contains("There's no forecast, so no bed waits for rain.\n")
-    expect outcome.stdout.contains("27%  water now: 8 cans\n")
+    expect outcome.stdout.contains("19-43%  water now: 9 cans\n")
     expect outcome.stdout.contains("85%  can wait until at least Tue 2 Mar 09:00\n")
   })
 }
@@ -303,7 +305,7 @@ test "a watering counts at once, at local time, and one in the future is refused
       == CommandResult { exit_code: 2, stderr: "beds: a watering of Tomatoes is in the future\n" }
     wait(15m)
     printed = run_with_edit("[]", watering).stdout
-    expect printed.contains("Tomatoes       76%  can wait for the rain\n")
+    expect printed.contains("Tomatoes    68-92%  can wait until Wed 3 Mar 09:00, then 1 can\n")
     expect printed.contains("Rain is likely by Thu 4 Mar 03:00.\n")
   })
 }
@@ -400,7 +402,7 @@ test "whatever fails, the shower isn't counted twice and the thirsty bed doesn't
     }
 
     expect outcome.stdout.contains(": 12.7 mm\n  Sat 27 Feb  12.7 mm\n")
-    cans = if outcome.stdout.contains("There's no forecast") { 8 } else { 5 }
-    expect outcome.stdout.contains("27%  water now: {cans} cans\n")
+    cans = if outcome.stdout.contains("There's no forecast") { 9 } else { 6 }
+    expect outcome.stdout.contains("19-43%  water now: {cans} cans\n")
   })
 }

@@ -5,7 +5,8 @@ import ./rain { Depth }
 // What a bed got in one hour, and what its crop wanted. `rain` is none if nobody reported it.
 pub data Hour { rain: Depth?, watering: Depth = 0, demand: Depth = 0 }
 
-// The bed as it is if no rain fell in the unreported hours, and as it is if they soaked it.
+// The bed as it is if it began empty and no rain fell in the unreported hours, and as it is if it
+// began full and they soaked it.
 pub data Moisture { driest: Bucket, wettest: Bucket }
 
 pub fn Moisture.fill(edit self, depth: Depth) {
@@ -32,7 +33,14 @@ pub spec fn are_downpours(missed: [Depth], hours: [Hour], capacity: Capacity) ->
   missed.size == hours.size and every depth in missed { depth >= capacity }
 }
 
-// Follows a bed that was half full before the first hour.
+// Some hour brought enough to fill an empty bed, and all the rain from then on is known.
+pub spec fn is_settled(capacity: Capacity, hours: [Hour]) -> Bool {
+  last = hours.last() else return false
+  last.rain is some(fell)
+    and (last.watering + fell >= capacity or is_settled(capacity, hours[..hours.size - 1]))
+}
+
+// Nobody knows what a bed held before the first hour, so it starts as anything from empty to full.
 pub fn carry(capacity: Capacity, hours: [Hour]) -> Moisture {
   claim result.driest.capacity == capacity == result.wettest.capacity
 
@@ -41,30 +49,20 @@ pub fn carry(capacity: Capacity, hours: [Hour]) -> Moisture {
     result.driest.level <= real_level(capacity, first, hours, missed) <= result.wettest.level
   }
 
-  // Only a missing report leaves any doubt.
-  claim result.driest.level == real_level(capacity, capacity / 2, hours, [])
-  claim if hours.all(hour => hour.rain is not none) { result.wettest.level == result.driest.level }
-
-  // The range is no wider than it has to be: a downpour in each unreported hour reaches its wet
-  // end.
+  // The range is no wider than it has to be. An empty bed that missed no rain reaches its dry end,
+  // and a full one with a downpour in each unreported hour reaches its wet end.
+  claim result.driest.level == real_level(capacity, 0, hours, [])
   claim every missed: List<Depth> {
     if are_downpours(missed, hours, capacity) {
-      result.wettest.level == real_level(capacity, capacity / 2, hours, missed)
+      result.wettest.level == real_level(capacity, capacity, hours, missed)
     }
   }
 
-  // Half full is only a guess. If it's wrong, the range is out by no more, and in the same
-  // direction.
-  claim every first: Depth, missed: List<Depth> {
-    result.driest.level - max(capacity / 2 - first, 0)
-      <= real_level(capacity, first, hours, missed)
-      <= result.wettest.level + max(first - capacity / 2, 0)
-  } by {
-    lead_never_grows(capacity, min(first, capacity / 2), max(first, capacity / 2), hours, missed)
-  }
+  // Once a bed has been soaked, only a later missing report leaves any doubt.
+  claim if is_settled(capacity, hours) { result.wettest.level == result.driest.level }
 
   var moisture = Moisture { driest: Bucket.empty(capacity), wettest: Bucket.empty(capacity) }
-  moisture.fill(capacity / 2)
+  moisture.wettest.fill(capacity)
   for hour in hours { moisture.pass(hour) }
 
   moisture
@@ -101,27 +99,4 @@ fn Moisture.pass(edit self, hour: Hour) {
 
   @driest.dry(hour.demand)
   @wettest.dry(hour.demand)
-}
-
-proof fn lead_never_grows(
-  capacity: Capacity,
-  drier: Depth,
-  wetter: Depth,
-  hours: [Hour],
-  missed: [Depth],
-) {
-  require drier <= wetter
-  claim 0
-    <= real_level(capacity, wetter, hours, missed) - real_level(capacity, drier, hours, missed)
-    <= wetter - drier
-
-  if hours.last() is some(last) {
-    earlier = hours[..hours.size - 1]
-    lead_never_grows(capacity, drier, wetter, earlier, missed)
-    gain = last.watering + (last.rain else missed.get(hours.size - 1) else 0)
-    low = min(real_level(capacity, drier, earlier, missed) + gain, capacity)
-    high = min(real_level(capacity, wetter, earlier, missed) + gain, capacity)
-    bucket.wetter_stays_wetter(capacity, low, high, last.demand)
-    bucket.wetter_loses_more(capacity, low, high, last.demand)
-  }
 }

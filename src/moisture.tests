@@ -3,9 +3,9 @@ fn levels(hours: [Hour]) -> (Int, Int) {
   (moisture.driest.level, moisture.wettest.level)
 }
 
-test "a bed starts half full, and gains rain and watering" {
-  expect levels([]) == (500, 500)
-  expect levels([Hour { rain: 100, watering: 200, demand: 30 }]) == (770, 770)
+test "a bed starts as anything from empty to full, and gains rain and watering" {
+  expect levels([]) == (0, 1000)
+  expect levels([Hour { rain: 100, watering: 200, demand: 30 }]) == (282, 970)
 }
 
 test "what overflowed doesn't help later" {
@@ -13,10 +13,11 @@ test "what overflowed doesn't help later" {
 }
 
 test "an unreported hour leaves a doubt that a dry one doesn't" {
-  expect levels([Hour { rain: 0, demand: 10 }]) == (490, 490)
-  expect levels([Hour { rain: none, demand: 10 }]) == (490, 990)
+  half_dried = Hour { rain: 1000, demand: 500 }
+  expect levels([half_dried, Hour { rain: 0, demand: 10 }]) == (490, 490)
+  expect levels([half_dried, Hour { rain: none, demand: 10 }]) == (490, 990)
 }
 
 test "a later soaking ends the doubt" {
-  expect levels([Hour { rain: none }, Hour { rain: 0, watering: 500, demand: 10 }]) == (990, 990)
+  expect levels([Hour { rain: none }, Hour { rain: 0, watering: 1000, demand: 10 }]) == (990, 990)
 }

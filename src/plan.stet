@@ -31,7 +31,7 @@ pub fn for_bed(bed: Bed, yard: Garden, conditions: Conditions) -> Plan? {
   // range, and may be at either end.
   claim if result is some(plan) {
     plan.moisture.driest.capacity == capacity == plan.moisture.wettest.capacity
-      and plan.moisture.driest.level == level_now(capacity, capacity / 2, hours, [], just_poured)
+      and plan.moisture.driest.level == level_now(capacity, 0, hours, [], just_poured)
       and every first: Depth, missed: List<Depth> {
         plan.moisture.driest.level
           <= level_now(capacity, first, hours, missed, just_poured)
@@ -41,7 +41,7 @@ pub fn for_bed(bed: Bed, yard: Garden, conditions: Conditions) -> Plan? {
 
   claim every missed: List<Depth> {
     if result is some(plan) and moisture.are_downpours(missed, hours, capacity) {
-      plan.moisture.wettest.level == level_now(capacity, capacity / 2, hours, missed, just_poured)
+      plan.moisture.wettest.level == level_now(capacity, capacity, hours, missed, just_poured)
     }
   }
 
@@ -59,8 +59,8 @@ pub fn for_bed(bed: Bed, yard: Garden, conditions: Conditions) -> Plan? {
     }
   }
 
-  // With a full history, she's never sent to feel the soil.
-  claim if result is some(plan) and conditions.past.rain.all(depth => depth is not none) {
+  // With a full history since its last soaking, she's never sent to feel the soil.
+  claim if result is some(plan) and moisture.is_settled(capacity, hours) {
     plan.moisture.wettest == plan.moisture.driest and plan.advice is not :check_soil(_)
   }
 

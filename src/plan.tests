@@ -47,9 +47,8 @@ fn level_after(take watered: List<Watering>) -> Depth? {
 test "a watering counts once, from the history's first second until now" {
   when =
     each("2027-02-15T09:00:00", "2027-03-01T08:59:59", "2027-03-01T09:00:00", "2027-03-01T09:30:00")
-  expect level_after([watering(when)]) == 26_500
-  expect level_after([watering(when), watering("2027-02-15T08:59:59"), watering(when, 0.5)])
-    == 27_000
+  expect level_after([watering(when)]) == 1000
+  expect level_after([watering(when), watering("2027-02-15T08:59:59"), watering(when, 0.5)]) == 1500
 }
 
 test "thousands of the largest waterings in one hour just fill the bed" {
@@ -67,7 +66,7 @@ fn with_forecast(temperature: Celsius, rain_in: Size) -> Conditions {
 }
 
 test "the forecast's heat, and not the past's, decides whether a bed lasts until the rain" {
-  bed = lettuces([watering("2027-02-28T12:00:00", 10)])
+  bed = lettuces([watering("2027-02-28T12:00:00", 35.5)])
   expect for_bed(bed, yard(), with_forecast(25.0, 48))?.advice == :wait_for_rain
   expect for_bed(bed, yard(), with_forecast(35.0, 48))?.advice == :water_later(38, 3)
 }
@@ -83,9 +82,10 @@ test "a bed that was soaked just before the history began isn't watered unseen" 
 }
 
 test "a seedling needs less than a grown crop, and a bed has no plan until it's planted" {
-  today = Bed { ..lettuces(), planted: date("2027-03-01") }
-  expect for_bed(lettuces(), yard(), with_forecast(25.0, 72))?.advice == :water(14)
-  expect for_bed(today, yard(), with_forecast(25.0, 72))?.advice == :water(8)
+  grown = lettuces([watering("2027-02-28T12:00:00", 25.5)])
+  today = Bed { ..grown, planted: date("2027-03-01") }
+  expect for_bed(grown, yard(), with_forecast(25.0, 72))?.advice == :check_soil(14)
+  expect for_bed(today, yard(), with_forecast(25.0, 72))?.advice == :check_soil(8)
   expect for_bed(Bed { ..today, planted: date("2027-03-02") }, yard(), frost()) is none
 }
 
@@ -100,7 +100,7 @@ test "once she has written down the cans that she was told to carry, she's asked
 ) {
   bed = Bed { ..lettuces(), soil, area_m2: Measure(1 + Int(area_m2)) }
   conditions = with_forecast(F64(heat), rain_in)
-  some(:water(cans)) = for_bed(bed, yard(), conditions)?.advice else panic("a half-full bed is due")
+  some(:check_soil(cans)) = for_bed(bed, yard(), conditions)?.advice else panic("it may be empty")
   done = Bed { ..bed, watered: [watering("2027-03-01T09:30:00", Measure(cans))] }
   expect for_bed(done, yard(), conditions)?.advice is some(:wait_for_rain | :water_later(_, _))
 }

@@ -68,7 +68,7 @@ fn fullness(soil: Moisture) -> Text {
 fn instruction(given: Advice, conditions: Conditions) -> Text {
   match given {
     :water(count) => "water now: {cans(count)}"
-    :check_soil(count) => "feel the soil: {cans(count)} now, unless unreported rain has wet it"
+    :check_soil(count) => "feel the soil: {cans(count)} now, unless it's still moist"
     :water_later(hours, count) => "can wait until {time_in(hours, conditions)}, then {cans(count)}"
     :wait_for_rain => "can wait for the rain"
     :has_enough => "can wait until at least {forecast_end(conditions)}"
