@@ -71,6 +71,12 @@ test "a neighbor's daily total doesn't repeat a shower that the nearest station 
   expect known_rain(merge([nearest, neighbor], 24)) == 2400
 }
 
+test "a storm that two stations put in different days' totals counts once" {
+  nearest = untangle([total(0, 24, 2400)], 48)
+  neighbor = untangle([total(0, 24, 0), total(24, 48, 2400)], 48)
+  expect known_rain(merge([nearest, neighbor], 48)) == 2400
+}
+
 test "storms that are a day apart both count" {
   nearest = untangle([total(0, 1, 500)], 25)
   neighbor = untangle([total(24, 25, 300)], 25)
