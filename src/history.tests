@@ -75,3 +75,24 @@ test "whichever reports three stations lose, no day gains rain and no wet hour i
 
   expect past.rain[72..].all(depth => depth is none)
 }
+
+type HourOfDay = Int where 0 <= it < 24
+
+table Detail | hours: Int {
+  hourly     | 1
+  six_hourly | 6
+  daily      | 24
+}
+
+// The storm reaches the stations within a day of each other, on either side of a daily total.
+test "one storm counts once, whenever it passes each station and whichever totals it's in" (
+  depth: u16,
+  passes: [(HourOfDay, Detail); 3],
+) {
+  stations = passes.map(((delay, detail)) => {
+    start = (12 + delay) / detail.hours * detail.hours
+    rain.untangle([rain.Total { start, end: start + detail.hours, depth }], 48)
+  })
+
+  expect rain.known_rain(rain.merge(stations, 48)) == depth
+}

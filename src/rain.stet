@@ -219,9 +219,9 @@ pub fn merge(stations: [List<Depth?>], hour_count: Size) -> List<Depth?> {
   require stations.all(station => station.size == hour_count)
   claim result.size == hour_count
 
-  // No rain is counted twice: no period of up to a day has more than one station caught in it.
+  // No rain is counted twice: no period of up to two days has more than one station caught in it.
   claim every start in 0..hour_count {
-    every end in start..=min(start + 24, hour_count) {
+    every end in start..=min(start + 48, hour_count) {
       counted(result, start, end) == 0
         or any station in stations { counted(result, start, end) <= counted(station, start, end) }
     }
