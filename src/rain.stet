@@ -209,9 +209,9 @@ fn add_rain(edit history: List<Depth?>, hour: Size, depth: Depth) {
   history[hour] = (history[hour] else 0) + depth
 }
 
-// Two stations may put the same rain this many hours apart, since a daily total doesn't say when it
-// fell.
-const same_rain_hours = 24
+// Two stations may put the same rain this many hours apart, since it can be in one's daily total
+// and in the other's next, and neither says when it fell.
+const same_rain_hours = 48
 
 // Joins the stations' histories into one. They come nearest first, and each only fills the gaps
 // that the nearer ones left.
@@ -282,12 +282,12 @@ spec fn is_heard(station: [Depth?], history: [Depth?], hour: Int) -> Bool {
   station[hour] != 0 and is_level_with(history, station, hour, -from_others)
 }
 
-// In some period of up to a day around this hour, the history and `extra` have as much rain as the
-// station.
+// In some period of up to two days around this hour, the history and `extra` have as much rain as
+// the station.
 spec fn is_level_with(history: [Depth?], station: [Depth?], hour: Int, extra: Int) -> Bool {
   opaque
   history.size == station.size and any start in 0..=hour {
-    any end in hour + 1..=min(start + 24, history.size) {
+    any end in hour + 1..=min(start + 48, history.size) {
       start <= end and counted(history, start, end) + extra >= counted(station, start, end)
     }
   }
@@ -343,7 +343,7 @@ spec fn is_borrowed(after: [Depth?], before: [Depth?], neighbor: [Depth?]) -> Bo
         or (before[hour] is none and is_backed_by(after[hour], neighbor[hour]))
     }
     and every start in 0..after.size {
-      every end in start..=min(start + 24, after.size) {
+      every end in start..=min(start + 48, after.size) {
         counted(after, start, end)
           <= max(counted(before, start, end), counted(neighbor, start, end))
       }
@@ -356,7 +356,7 @@ fn uncounted_rain(history: [Depth?], neighbor: [Depth?], hour: Size, caught: Dep
   proved require hour < history.size == neighbor.size
   claim result <= caught
   claim every start in 0..=hour {
-    every end in hour + 1..=min(start + 24, history.size) {
+    every end in hour + 1..=min(start + 48, history.size) {
       has_room(history, neighbor, start, end, result)
     }
   }

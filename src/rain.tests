@@ -77,10 +77,10 @@ test "a storm that two stations put in different days' totals counts once" {
   expect known_rain(merge([nearest, neighbor], 48)) == 2400
 }
 
-test "storms that are a day apart both count" {
-  nearest = untangle([total(0, 1, 500)], 25)
-  neighbor = untangle([total(24, 25, 300)], 25)
-  expect known_rain(merge([nearest, neighbor], 25)) == 800
+test "storms that are two days apart both count, and one that's sooner is left unknown" {
+  nearest = untangle([total(0, 1, 500)], 49)
+  expect known_rain(merge([nearest, untangle([total(48, 49, 300)], 49)], 49)) == 800
+  expect merge([nearest, untangle([total(47, 48, 300)], 49)], 49) == nearest
 }
 
 test "a neighbor that saw the same weather fills every gap" (hours: [(u16, Bool); 30]) {

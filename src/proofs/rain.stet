@@ -165,7 +165,7 @@ proof fn period_is_level(
   start: Int,
   end: Int,
 ) {
-  require 0 <= start <= hour < end <= history.size == station.size and end <= start + 24
+  require 0 <= start <= hour < end <= history.size == station.size and end <= start + 48
   require counted(history, start, end) + extra >= counted(station, start, end)
   claim is_level_with(history, station, hour, extra)
 }
