@@ -46,6 +46,7 @@ fn Weather.place(edit self, station: Str, latitude: F64, longitude: F64, raw: St
   @reports.push(Report { ..routine(station, 0), latitude, longitude, raw })
 }
 
+fn Weather.send(edit self, take report: Report) { @reports.push(report) }
 fn Weather.expect_rain(edit self, hours: Int?) { @rain_in = hours }
 
 fn Weather.refuse_page(edit self, times: Int) { @refusals = times }
@@ -178,6 +179,27 @@ test "a neighbor stands in for a station that missed the shower" {
   with_servers(() => {
     for hours_ago in 40..60 { Peers.lose("KAAA", hours_ago) }
     expect run_command("garden.json").stdout.starts_with(usual_rain)
+  })
+}
+
+test "rain that a neighbor caught around a missed hour leaves a dry bed in doubt" {
+  with_servers(() => {
+    Peers.lose("KAAA", 2)
+    match each("in a longer total", "an hour later", "after another storm") {
+      "in a longer total" => {
+        for hours_ago in 2..8 { Peers.lose("KBBB", hours_ago) }
+        Peers.send(Report { ..routine("KBBB", 2), weather: "RA", rain_6h: 0.6 })
+      }
+      "an hour later" => Peers.shower("KBBB", 1, 0.6)
+      else => {
+        Peers.shower("KBBB", 48, 0.0)
+        Peers.shower("KBBB", 45, 0.0)
+        Peers.shower("KBBB", 2, 0.6)
+      }
+    }
+
+    printed = run_command("garden.json").stdout
+    expect printed.contains("-72%  feel the soil: ")
   })
 }
 
