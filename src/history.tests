@@ -49,7 +49,13 @@ fn inches(fell: [Int], end: Int, length: Int) -> F64? {
   if hundredths == 0 { none } else { F64(hundredths) / 100.0 }
 }
 
-test "whichever reports three stations lose, no day gains rain and no wet hour is dry" (
+// The most rain that the history allows for in a day, or none if there's no limit.
+fn most_rain(past: History, start: Int) -> Int? {
+  day = past.rain[start..start + 24]
+  if day.has(none) { none } else { rain.known_rain(day) }
+}
+
+test "whichever reports three stations lose, no day gains or hides rain and no wet hour is dry" (
   showers: List<Shower>,
   outages: [List<Outage>; 3],
 ) {
@@ -71,6 +77,7 @@ test "whichever reports three stations lose, no day gains rain and no wet hour i
     real = fell[start..start + 24].sum() * 254
     has_daily_total = sent[0].any(report => report.unix_time == (start + 24) * 3600 - 360)
     expect if has_daily_total { counted == real } else { counted <= real }
+    if most_rain(past, start) is some(most) { expect most >= real }
   }
 
   expect past.rain[72..].all(depth => depth is none)
