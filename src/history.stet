@@ -6,9 +6,13 @@ import ./rain { Depth }
 pub const day_count = 14
 pub const hour_count = day_count * 24
 
-// Each list has an item for every hour from `start`.
-pub data History { start: Moment, rain: List<Depth?>, temperature: List<Celsius> }
-  where rain.size == hour_count and temperature.size == hour_count
+// Each list has an item for every hour from `start`. An hour's rain may be short by its margin.
+pub data History {
+  start: Moment,
+  rain: List<Depth?>,
+  margin: List<Depth>,
+  temperature: List<Celsius>,
+} where rain.size == hour_count and margin.size == hour_count and temperature.size == hour_count
 
 // A history runs up to the last whole hour.
 pub fn start_for(now: Moment) -> Moment {
@@ -42,6 +46,13 @@ pub fn combine(start: Moment, stations: [Readings]) -> History? {
       and past.rain == rain.merge(stations.map(station => station.rain), hour_count)
   }
 
+  // Each hour has its own margin, so all that `margin` claims is true of it.
+  claim if result is some(past) {
+    every hour in 0..hour_count {
+      past.margin[hour] == rain.margin(past.rain, stations.map(station => station.rain), hour)
+    }
+  }
+
   // An hour is known only if a station knows it, and dry only if it was dry at a station.
   claim if result is some(past) {
     every hour in 0..hour_count {
@@ -72,9 +83,12 @@ pub fn combine(start: Moment, stations: [Readings]) -> History? {
 
   // An hour with no reading counts as the warmest, so that a gap doesn't hide a dry bed.
   warmest = try measured.filter_map(reading => reading).max()
+  caught = stations.map(station => station.rain)
+  merged = rain.merge(caught, hour_count)
   History {
     start,
-    rain: rain.merge(stations.map(station => station.rain), hour_count),
+    margin: List.filled_by(hour_count, hour => rain.margin(merged, caught, hour)),
+    rain: merged,
     temperature: measured.map(reading => reading else warmest),
   }
 }

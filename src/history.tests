@@ -52,7 +52,7 @@ fn inches(fell: [Int], end: Int, length: Int) -> F64? {
 // The most rain that the history allows for in a day, or none if there's no limit.
 fn most_rain(past: History, start: Int) -> Int? {
   day = past.rain[start..start + 24]
-  if day.has(none) { none } else { rain.known_rain(day) }
+  if day.has(none) { none } else { rain.known_rain(day) + past.margin[start..start + 24].sum() }
 }
 
 test "whichever reports three stations lose, no day gains or hides rain and no wet hour is dry" (

@@ -199,6 +199,7 @@ test "rain that a neighbor caught around a missed hour leaves a dry bed in doubt
     }
 
     printed = run_command("garden.json").stdout
+    expect printed.contains(" mm or more\n  Sat 27 Feb  12.7 mm\n  Mon 1 Mar   ")
     expect printed.contains("-72%  feel the soil: ")
   })
 }

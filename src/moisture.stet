@@ -2,11 +2,12 @@
 import ./bucket { Bucket, Capacity }
 import ./rain { Depth }
 
-// What a bed got in one hour, and what its crop wanted. `rain` is none if nobody reported it.
-pub data Hour { rain: Depth?, watering: Depth = 0, demand: Depth = 0 }
+// What a bed got in one hour, and what its crop wanted. `rain` is none if nobody reported it, and
+// otherwise may be short by `margin`.
+pub data Hour { rain: Depth?, margin: Depth = 0, watering: Depth = 0, demand: Depth = 0 }
 
-// The bed as it is if it began empty and no rain fell in the unreported hours, and as it is if it
-// began full and they soaked it.
+// The bed as it is if it began empty and got only the known rain, and as it is if it
+// began full and got all that may have fallen.
 pub data Moisture { driest: Bucket, wettest: Bucket }
 
 pub fn Moisture.fill(edit self, depth: Depth) {
@@ -14,18 +15,18 @@ pub fn Moisture.fill(edit self, depth: Depth) {
   @wettest.fill(depth)
 }
 
-// A bed's real level, if it held `first` before these hours. `missed[i]` is what fell in hour i if
-// it wasn't reported.
+// A bed's real level, if it held `first` before these hours. `missed[i]` is the rain of hour i that
+// the history lacks, which is no more than its margin if it has a value.
 pub spec fn real_level(capacity: Capacity, first: Depth, hours: [Hour], missed: [Depth]) -> Int {
   claim 0 <= result <= capacity
 
   last = hours.last() else return min(first, capacity)
   before = real_level(capacity, first, hours[..hours.size - 1], missed)
-  fell = last.rain else missed.get(hours.size - 1) else 0
-  level_after_hour(capacity, before, last, fell)
+  level_after_hour(capacity, before, last, missed.get(hours.size - 1) else 0)
 }
 
-spec fn level_after_hour(capacity: Capacity, level: Int, hour: Hour, fell: Int) -> Int {
+spec fn level_after_hour(capacity: Capacity, level: Int, hour: Hour, missed: Int) -> Int {
+  fell = if hour.rain is some(known) { known + min(missed, hour.margin) } else { missed }
   bucket.level_after_drying(capacity, min(level + hour.watering + fell, capacity), hour.demand)
 }
 
@@ -37,7 +38,8 @@ pub spec fn are_downpours(missed: [Depth], hours: [Hour], capacity: Capacity) ->
 pub spec fn is_settled(capacity: Capacity, hours: [Hour]) -> Bool {
   last = hours.last() else return false
   last.rain is some(fell)
-    and (last.watering + fell >= capacity or is_settled(capacity, hours[..hours.size - 1]))
+    and (last.watering + fell >= capacity
+      or (last.margin == 0 and is_settled(capacity, hours[..hours.size - 1])))
 }
 
 // Nobody knows what a bed held before the first hour, so it starts as anything from empty to full.
@@ -72,18 +74,20 @@ fn Moisture.pass(edit self, hour: Hour) {
   spec capacity = old @driest.capacity
   proved require @driest.capacity == @wettest.capacity
   claim @driest.capacity == capacity == @wettest.capacity
-  claim @driest.level == level_after_hour(capacity, old @driest.level, hour, hour.rain else 0)
-  claim @wettest.level
-    == level_after_hour(capacity, old @wettest.level, hour, hour.rain else capacity)
-  claim every level: Depth, fell: Depth {
-    if old @driest.level <= level <= old @wettest.level and fell == (hour.rain else fell) {
-      @driest.level <= level_after_hour(capacity, level, hour, fell) <= @wettest.level
+  claim @driest.level == level_after_hour(capacity, old @driest.level, hour, 0)
+  claim @wettest.level == level_after_hour(capacity, old @wettest.level, hour, capacity)
+  claim every level: Depth, missed: Depth {
+    if old @driest.level <= level <= old @wettest.level {
+      @driest.level <= level_after_hour(capacity, level, hour, missed) <= @wettest.level
     }
   }
 
   @fill(hour.watering)
   match hour.rain {
-    some(depth) => @fill(depth)
+    some(depth) => {
+      @fill(depth)
+      @wettest.fill(hour.margin)
+    }
     none => @wettest.fill(@wettest.room())
   }
 

@@ -18,6 +18,10 @@ test "an unreported hour leaves a doubt that a dry one doesn't" {
   expect levels([half_dried, Hour { rain: none, demand: 10 }]) == (490, 990)
 }
 
+test "an hour's margin raises only the wet end" {
+  expect levels([Hour { rain: 1000, demand: 500 }, Hour { rain: 50, margin: 200 }]) == (550, 750)
+}
+
 test "a later soaking ends the doubt" {
   expect levels([Hour { rain: none }, Hour { rain: 0, watering: 1000, demand: 10 }]) == (990, 990)
 }

@@ -93,6 +93,7 @@ fn past_hours(bed: Bed, yard: Garden, conditions: Conditions) -> List<moisture.H
   // An unknown hour reaches the bucket as unknown, and each has its own waterings and heat.
   claim every at, hour in result {
     hour.rain == conditions.past.rain[at]
+      and hour.margin == conditions.past.margin[at]
       and hour.watering
         == poured_in(at, pourings(bed, yard, conditions.local), conditions.past.start)
       and hour.demand == demand_at(
@@ -108,6 +109,7 @@ fn past_hours(bed: Bed, yard: Garden, conditions: Conditions) -> List<moisture.H
   poured = poured_by_hour(pourings(bed, yard, conditions.local), past.start)
   List.filled_by(history.hour_count, hour => moisture.Hour {
     rain: past.rain[hour],
+    margin: past.margin[hour],
     watering: poured[hour],
     demand: demand_at(
       bed,

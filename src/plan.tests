@@ -10,6 +10,7 @@ fn frost() -> Conditions {
     past: History {
       start: history.start_for(now),
       rain: List<Depth?>.filled(history.hour_count, 0),
+      margin: List<Depth>.filled(history.hour_count, 0),
       temperature: List<Celsius>.filled(history.hour_count, -10.0),
     },
     coming: Forecast { hours: List.filled(72, forecast.Hour { temperature: -10.0 }) },

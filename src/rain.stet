@@ -383,3 +383,65 @@ fn uncounted_rain(history: [Depth?], neighbor: [Depth?], hour: Size, caught: Dep
 spec fn has_room(history: [Depth?], neighbor: [Depth?], start: Int, end: Int, depth: Int) -> Bool {
   depth == 0 or counted(history, start, end) + depth <= counted(neighbor, start, end)
 }
+
+// No total is longer, so a station may have put rain this many hours from when it fell.
+const longest_total = 24
+
+// How much more may have fallen in an hour than the merged history has. One that's borrowed may
+// have only a share of a neighbor's long total, or the part of a storm that wasn't counted yet.
+pub fn margin(history: [Depth?], stations: [List<Depth?>], hour: Size) -> Depth {
+  require hour < history.size and stations.all(station => station.size == history.size)
+
+  // With its margin, the history has all that the hour's lender caught in any day around it.
+  claim if lender(history, stations, hour) is some(at) {
+    every start in 0..=hour {
+      every end in hour + 1..=min(start + 24, history.size) {
+        counted(history, start, end) + result >= counted(stations[at], start, end)
+      }
+    }
+  }
+
+  // Only a borrowed hour has a margin, and it's no more than that takes.
+  claim result == 0
+    or (lender(history, stations, hour) is some(at) and trails(history, stations[at], hour, result))
+
+  at = lender(history, stations, hour) else return 0
+  var most = 0
+  for start in max(hour + 1 - longest_total, 0)..hour + 1 {
+    invariant most == 0 or trails(history, stations[at], hour, most)
+
+    for end in hour + 1..min(start + longest_total, history.size) + 1 {
+      invariant most == 0 or trails(history, stations[at], hour, most)
+
+      lead = known_rain(stations[at][start..end]) - known_rain(history[start..end])
+      most = max(most, lead)
+      proof if most == lead { period_trails(history, stations[at], hour, most, start, end) }
+    }
+  }
+
+  most
+}
+
+// If the history has this hour from a neighbor, this is the nearest one that knows it.
+fn lender(history: [Depth?], stations: [List<Depth?>], hour: Size) -> Size? {
+  proved require hour < history.size and stations.all(station => station.size == history.size)
+  claim every at: Size {
+    (result == at)
+      == (0 < at < stations.size
+        and history[hour] is not none
+        and stations[at][hour] is not none
+        and every nearer in 0..at { stations[nearer][hour] is none })
+  }
+
+  at = try stations.find_where(station => station[hour] is not none)
+  if at > 0 and history[hour] is not none { at } else { none }
+}
+
+spec fn trails(history: [Depth?], station: [Depth?], hour: Int, gap: Int) -> Bool {
+  opaque
+  history.size == station.size and any start in 0..=hour {
+    any end in hour + 1..=min(start + 24, history.size) {
+      start <= end and counted(history, start, end) + gap == counted(station, start, end)
+    }
+  }
+}

@@ -83,6 +83,13 @@ test "storms that are two days apart both count, and one that's sooner is left u
   expect merge([nearest, untangle([total(47, 48, 300)], 49)], 49) == nearest
 }
 
+test "a borrowed hour's margin is the rain that its lender caught and the history lacks" {
+  stations: List<List<Depth?>> = [[0, none, 0, none], untangle([total(0, 3, 900)], 4)]
+  history = merge(stations, 4)
+  expect history == [0, 300, 0, none]
+  expect List.filled_by(4, hour => margin(history, stations, hour)) == [0, 600, 0, 0]
+}
+
 test "a neighbor that saw the same weather fills every gap" (hours: [(u16, Bool); 30]) {
   fell: List<Depth?> = hours.map(((depth, _)) => depth)
   nearest: List<Depth?> = hours.map(((depth, was_sent)) => if was_sent { depth } else { none })

@@ -10,26 +10,38 @@ import ./rain { Depth }
 
 // Lists the days that had rain, or may have.
 pub fn past_rain(past: History, stations: [Text], local: Zone) -> Text {
-  var days = Map<Text, List<Depth?>>()
+  var days = Map<Text, Tally>(), whole = Tally {}
   for hour, depth in past.rain {
-    days.get_or_insert(local.format("%a %-d %b", past.time_of(hour)), []).push(depth)
+    day = local.format("%a %-d %b", past.time_of(hour))
+    days.get_or_insert(day, Tally {}).add(depth, past.margin[hour])
+    whole.add(depth, past.margin[hour])
   }
 
   var rows = List<List<Text>>()
-  for day, hours in days {
-    if hours.any(depth => depth != 0) { rows.push(["  {day}", amount(hours)]) }
+  for day, tally in days {
+    if not tally.is_dry() { rows.push(["  {day}", tally.amount()]) }
   }
 
-  "Rain in the last {history.day_count} days, from {stations.join(", ")}: {amount(past.rain)}\n"
+  "Rain in the last {history.day_count} days, from {stations.join(", ")}: {whole.amount()}\n"
     + unicode.format_table(rows, [])
 }
 
-fn amount(hours: [Depth?]) -> Text {
-  known = "{(F64(rain.known_rain(hours)) / 1000.0).to_fixed(1)} mm"
-  gaps = hours.count(depth => depth is none)
-  if gaps == 0 { return known }
-  unknown = "{gaps.with_noun("hour", "hours")} unknown"
-  if gaps == hours.size { unknown } else { "{known}, and {unknown}" }
+// The rain of some hours, of which `gaps` are unknown.
+type Tally { hours: Int = 0, gaps: Int = 0, known: Depth = 0, may_be_short: Bool = false }
+
+fn Tally.add(edit self, depth: Depth?, margin: Depth) {
+  @hours += 1
+  if depth is some(fell) { @known += fell } else { @gaps += 1 }
+  if margin > 0 { @may_be_short = true }
+}
+
+fn Tally.is_dry(self) -> Bool { @known == 0 and @gaps == 0 and not @may_be_short }
+
+fn Tally.amount(self) -> Text {
+  known = "{(F64(@known) / 1000.0).to_fixed(1)} mm{if @may_be_short { " or more" } else { "" }}"
+  if @gaps == 0 { return known }
+  unknown = "{@gaps.with_noun("hour", "hours")} unknown"
+  if @gaps == @hours { unknown } else { "{known}, and {unknown}" }
 }
 
 pub fn next_rain(conditions: Conditions) -> Text {

@@ -169,3 +169,16 @@ proof fn period_is_level(
   require counted(history, start, end) + extra >= counted(station, start, end)
   claim is_level_with(history, station, hour, extra)
 }
+
+proof fn period_trails(
+  history: [Depth?],
+  station: [Depth?],
+  hour: Int,
+  gap: Int,
+  start: Int,
+  end: Int,
+) {
+  require 0 <= start <= hour < end <= history.size == station.size and end <= start + 24
+  require counted(history, start, end) + gap == counted(station, start, end)
+  claim trails(history, station, hour, gap)
+}
