@@ -40,6 +40,19 @@ test "nothing that falls from the sky leaves a dry hour, but mist and fog do" {
   expect rain_in([Report { ..at(54), weather: each("BR", "FZFG HZ") }], 1) == [0]
 }
 
+test "an hour isn't dry if an earlier report in it, or a remark, tells of rain" {
+  storm = Report { ..at(35), kind: each("SPECI", "METAR"), weather: "+TSRA", rain_1h: 1.0 }
+  reports: List<Report> = each(
+    [storm, at(54)],
+    [Report { ..storm, rain_1h: none }, at(54)],
+    [Report { ..storm, weather: none }, at(54)],
+    [Report { ..at(54), rain_1h: 1.0 }, Report { ..at(59), rain_1h: 0.005 }],
+    [Report { ..at(54), raw: "KBOS RMK AO2 RAB05E40" }],
+    [Report { ..at(54), raw: "KBOS RMK AO2 TSB02SNE10" }],
+  )
+  expect rain_in(reports, 1) == [none]
+}
+
 test "a blank amount isn't a dry hour if a total or a correction says that it rained" {
   expect rain_in([at(54), at(114), Report { ..at(174), rain_3h: 0.03 }, at(234)], 4)
     == [254, 254, 254, 0]
