@@ -128,3 +128,48 @@ test "no report makes it panic" (reports: List<(Report, u8)>) {
     reports.map(((report, hour)) => Report { ..report, kind: "METAR", unix_time: Int(hour) * 3600 })
   expect rain_in(timed + reports.map(((report, _)) => report), 30).size == 30
 }
+
+// What a report tells of the rain since the gauge was last emptied.
+type Telling = unsent | nothing | weather | amount
+data Stretch { hundredths: u8?, telling: Telling }
+
+// Each hour has four stretches. The gauge is emptied after the last, at 54 past, so the first one's
+// report comes before the clock's hour has begun.
+test "whatever its reports leave out, an hour has no less rain than any of them tells of" (
+  hours: [[Stretch; 4]; 3],
+) {
+  var reports = List<Report>(), least = List<Depth>()
+  for hour, stretches in hours {
+    var caught = 0, told = 0
+    for index, minute in [-3, 15, 47, 54] {
+      stretch = stretches[index]
+      caught += Int(stretch.hundredths else 0)
+      if stretch.telling is :unsent { continue }
+      var report = Report {
+        ..at(hour * 60 + minute),
+        kind: if minute < 0 { "SPECI" } else { "METAR" },
+      }
+
+      if caught > 0 and stretch.telling is :weather {
+        report.weather = "RA"
+        told = max(told, 1)
+      } else if caught > 0 and stretch.telling is :amount {
+        report.rain_1h = F64(caught) / 100.0
+        told = caught * 254
+      }
+
+      reports.push(report)
+    }
+
+    least.push(told)
+  }
+
+  for hour, depth in rain_in(reports, 3) {
+    if depth is some(known) { expect known >= least[hour] }
+
+    // An hour whose own routine report is complete isn't left in doubt by another hour's rain.
+    if hours[hour][3].telling is :amount {
+      expect depth == hours[hour].sum(stretch => Int(stretch.hundredths else 0)) * 254
+    }
+  }
+}
