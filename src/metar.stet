@@ -75,11 +75,18 @@ pub spec fn is_stated(total: Total, reports: [Report], start: Moment, hour_count
   opaque
   total.end <= hour_count
     and states(closers(reports, start, total.end - 1), total.end - total.start, total.depth)
+    and not is_exceeded(
+      total,
+      lead_up(closers(reports, start, total.end - 1), reports, start, total.end - 1),
+    )
 }
 
 pub spec fn is_blank(hour: Int, reports: [Report], start: Moment) -> Bool {
   opaque
   are_blank(closers(reports, start, hour))
+    and not any earlier in lead_up(closers(reports, start, hour), reports, start, hour) {
+      earlier.tells_of_rain()
+    }
 }
 
 spec fn is_in_total(hour: Int, reports: [Report], start: Moment, hour_count: Int) -> Bool {
@@ -152,8 +159,8 @@ pub fn readings(reports: [Report], start: Moment, hour_count: Size) -> Readings 
   }
 
   closing = by_hour(reports, start, hour_count)
-  stated = stated_totals(closing)
-  blank = blank_hours(closing)
+  stated = stated_totals(reports, start, hour_count)
+  blank = blank_hours(reports, start, hour_count)
   prove every total: Total {
     stated.has(total) == is_stated(total, reports, start, hour_count)
   }
@@ -189,32 +196,56 @@ fn by_hour(reports: [Report], start: Moment, hour_count: Size) -> List<List<Repo
   closing
 }
 
-fn stated_totals(closing: [List<Report>]) -> List<Total> {
+// The reports that came before the last of an hour's `closing` ones, since the gauge was emptied.
+fn lead_up(closing: [Report], reports: [Report], start: Moment, hour: Int) -> List<Report> {
+  latest = closing.map(report => report.unix_time).max() else return []
+  reports.filter(
+    report => i128(latest) - 3600 < report.unix_time < latest
+      and report.closed_hour(start) != hour - 1
+  )
+}
+
+// A running total can't fall, so an hour's amount that's less than an earlier one isn't all of it.
+fn is_exceeded(total: Total, earlier: [Report]) -> Bool {
+  total.end == total.start + 1
+    and earlier.any(report => (report.caught(report.rain_1h) else 0) > total.depth)
+}
+
+fn stated_totals(reports: [Report], start: Moment, hour_count: Size) -> List<Total> {
   claim every total: Total {
-    result.has(total)
-      == (total.end <= closing.size
-        and states(closing[total.end - 1], total.end - total.start, total.depth))
+    result.has(total) == is_stated(total, reports, start, hour_count)
   }
 
+  claim every total in result { total.end <= hour_count }
+
   var totals = List<Total>()
-  for hour, reports in closing { totals.append(totals_ending(hour + 1, reports)) }
+  for hour, closing in by_hour(reports, start, hour_count) {
+    invariant every total: Total {
+      totals.has(total) == (total.end <= hour and is_stated(total, reports, start, hour_count))
+    }
+
+    earlier = lead_up(closing, reports, start, hour)
+    totals.append(totals_ending(hour + 1, closing).filter(total => not is_exceeded(total, earlier)))
+  }
 
   totals
 }
 
 // Gives a total of 0 for each hour whose reports imply that it was dry.
-fn blank_hours(closing: [List<Report>]) -> List<Total> {
+fn blank_hours(reports: [Report], start: Moment, hour_count: Size) -> List<Total> {
   claim every total: Total {
     result.has(total)
       == (total.end == total.start + 1
-        and total.end <= closing.size
+        and total.end <= hour_count
         and total.depth == 0
-        and are_blank(closing[total.start]))
+        and is_blank(total.start, reports, start))
   }
 
   var totals = List<Total>()
-  for hour, reports in closing {
-    if not reports.is_empty() and reports.all(report => report.implies_dry_hour()) {
+  for hour, closing in by_hour(reports, start, hour_count) {
+    if not closing.is_empty()
+        and closing.all(report => report.implies_dry_hour())
+        and not lead_up(closing, reports, start, hour).any(report => report.tells_of_rain()) {
       totals.push(Total { start: hour, end: hour + 1, depth: 0 })
     }
   }
@@ -356,6 +387,17 @@ fn Report.has_remark(self, code: Str) -> Bool { @raw is some(raw) and raw.words(
 
 const precipitation_codes = ["RA", "DZ", "SN", "SG", "PL", "GR", "GS", "UP"]
 
+// Something is falling, or has since the last routine report.
 fn Report.is_wet(self) -> Bool {
-  @weather is some(weather) and precipitation_codes.any(code => weather.contains(code))
+  (@weather is some(weather) and precipitation_codes.any(code => weather.contains(code)))
+    or (@raw is some(raw) and raw.words().any(word => times_precipitation(word)))
 }
+
+// A remark such as RAB05E40 or TSB02SNE10 says when something began or ended falling.
+fn times_precipitation(word: Str) -> Bool {
+  precipitation_codes.any(
+    code => word.cut_text(code).1 is some(rest) and rest.bytes is ['B' | 'E', '0'..='9', ..]
+  )
+}
+
+fn Report.tells_of_rain(self) -> Bool { (@caught(@rain_1h) else 0) > 0 or @is_wet() }

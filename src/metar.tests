@@ -114,6 +114,10 @@ test "a faulty lightning sensor or a station's name doesn't make its gauge broke
   expect rain_in([Report { ..at(54), raw: "KPNO RMK AO2 TSNO" }], 1) == [0]
 }
 
+test "thunder, or a station's name, isn't a remark about rain" {
+  expect rain_in([Report { ..at(54), raw: "KRAB RMK AO2 TSB05E40" }], 1) == [0]
+}
+
 test "of an hour's two temperatures, the warmer counts" {
   reports = [Report { ..at(45), celsius: 21.0 }, Report { ..at(55), celsius: 19.0 }]
   expect readings(reports, Moment.epoch(), 1).temperature == [21.0]
