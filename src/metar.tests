@@ -106,6 +106,15 @@ test "rain that may be from outside the history is left out" {
   expect rain_in(reports, 2) == [none, 0]
 }
 
+test "a gauge that was out of order doesn't make those hours dry once it's mended" {
+  broken = Report { ..at(54), raw: "KBOS RMK AO2 PNO", weather: "+RA" }
+  mended = Report { ..at(174), rain_1h: 0.01, rain_3h: 0.01 }
+  expect rain_in([broken, at(114), mended], 3) == [none, 0, 254]
+
+  briefly = Report { ..at(each(-3, 20)), kind: "SPECI", raw: "KBOS RMK AO2 PNO" }
+  expect rain_in([briefly, Report { ..at(54), rain_1h: each(none, some(0.01)) }], 1) == [none]
+}
+
 test "a trace adds nothing" {
   expect rain_in([Report { ..at(54), rain_1h: 0.005 }], 1) == [0]
 }
