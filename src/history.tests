@@ -19,24 +19,34 @@ test "silent stations give no history" {
 
 type HourOfStorm = Int where 0 <= it < 72
 data Shower { hour: HourOfStorm, hundredths: u8 }
-data Outage { from: HourOfStorm, hours: HourOfStorm }
+
+// Either the station's reports are lost, or they say that its gauge is out of order.
+data Outage { from: HourOfStorm, hours: HourOfStorm, is_gauge: Bool }
+
+fn Outage.includes(self, hour: Int) -> Bool { @from <= hour < @from + @hours }
+
+fn is_broken(outages: [Outage], hour: Int) -> Bool {
+  outages.any(outage => outage.is_gauge and outage.includes(hour))
+}
 
 // A station's reports of `fell`, in hundredths of an inch, with the longer totals on their
 // schedule.
 fn sent_reports(fell: [Int], outages: [Outage]) -> List<Report> {
+  caught = List.filled_by(fell.size, hour => if is_broken(outages, hour) { 0 } else { fell[hour] })
   var reports = List<Report>()
   for end in 1..=fell.size {
-    if outages.any(outage => outage.from < end <= outage.from + outage.hours) { continue }
+    broken = is_broken(outages, end - 1)
+    if not broken and outages.any(outage => outage.includes(end - 1)) { continue }
     reports.push(Report {
       station: "KBOS",
       unix_time: end * 3600 - 360,
       kind: "METAR",
-      raw: "RMK AO2",
+      raw: if broken { "RMK AO2 PNO" } else { "RMK AO2" },
       celsius: 20.0,
-      rain_1h: inches(fell, end, 1),
-      rain_3h: if end % 6 == 3 { inches(fell, end, 3) } else { none },
-      rain_6h: if end % 6 == 0 { inches(fell, end, 6) } else { none },
-      rain_24h: if end % 24 == 0 { inches(fell, end, 24) } else { none },
+      rain_1h: inches(caught, end, 1),
+      rain_3h: if end % 6 == 3 { inches(caught, end, 3) } else { none },
+      rain_6h: if end % 6 == 0 { inches(caught, end, 6) } else { none },
+      rain_24h: if end % 24 == 0 { inches(caught, end, 24) } else { none },
     })
   }
 
@@ -55,7 +65,7 @@ fn most_rain(past: History, start: Int) -> Int? {
   if day.has(none) { none } else { rain.known_rain(day) + past.margin[start..start + 24].sum() }
 }
 
-test "whichever reports three stations lose, no day gains or hides rain and no wet hour is dry" (
+test "whatever three stations miss, no day gains or hides rain and no wet hour is dry" (
   showers: List<Shower>,
   outages: [List<Outage>; 3],
 ) {
@@ -76,6 +86,7 @@ test "whichever reports three stations lose, no day gains or hides rain and no w
     counted = rain.known_rain(past.rain[start..start + 24])
     real = fell[start..start + 24].sum() * 254
     has_daily_total = sent[0].any(report => report.unix_time == (start + 24) * 3600 - 360)
+      and not List.filled_by(24, hour => is_broken(outages[0], start + hour)).has(true)
     expect if has_daily_total { counted == real } else { counted <= real }
     if most_rain(past, start) is some(most) { expect most >= real }
   }
