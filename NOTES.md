@@ -16,7 +16,7 @@ Rain
 - Only a routine report from the last 15 minutes of an hour counts. Others have running totals, which it repeats. So rain in the hour that's under way isn't seen yet.
 - A report with no amount means a dry hour only if its station has a working gauge, no report since the gauge was last emptied tells of rain or snow, and no longer total has rain left over.
 - An hour's amount is missing if it's less than one of that hour's running totals.
-- A trace is no rain. An amount from a broken gauge, below 0 or above 100 inches is missing. Melted snow counts as rain when it falls.
+- A trace is no rain. An amount is missing if the gauge was broken for any of its period, or if it's below 0 or above 100 inches. Melted snow counts as rain when it falls.
 - What's left of a long total is spread over its unreported hours, as evenly as the other totals allow. Where totals conflict, the smaller wins. One that began before the 14 days is ignored.
 - A farther station only fills a nearer one's gaps. If its rain could be a storm that's already counted within 48 hours, only the excess is added, and with no excess the hour stays unknown.
 - If the station that filled a gap caught more within a day of that hour than the history has, the difference may have fallen then. It raises the wet end of each range, and the day's rain is printed with "or more".

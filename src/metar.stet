@@ -75,6 +75,7 @@ pub spec fn is_stated(total: Total, reports: [Report], start: Moment, hour_count
   opaque
   total.end <= hour_count
     and states(closers(reports, start, total.end - 1), total.end - total.start, total.depth)
+    and not was_broken(total.start, total.end, reports, start)
     and not is_exceeded(
       total,
       lead_up(closers(reports, start, total.end - 1), reports, start, total.end - 1),
@@ -84,6 +85,7 @@ pub spec fn is_stated(total: Total, reports: [Report], start: Moment, hour_count
 pub spec fn is_blank(hour: Int, reports: [Report], start: Moment) -> Bool {
   opaque
   are_blank(closers(reports, start, hour))
+    and not was_broken(hour, hour + 1, reports, start)
     and not any earlier in lead_up(closers(reports, start, hour), reports, start, hour) {
       earlier.tells_of_rain()
     }
@@ -211,6 +213,18 @@ fn is_exceeded(total: Total, earlier: [Report]) -> Bool {
     and earlier.any(report => (report.caught(report.rain_1h) else 0) > total.depth)
 }
 
+// A gauge that was out of order at any time in the hours `first..end` may have missed rain. They
+// begin at the previous hour's closing report, up to 15 minutes early.
+fn was_broken(first: Int, end: Int, reports: [Report], start: Moment) -> Bool {
+  from = start.seconds() + 3600 * first - 15 * 60
+  until = start.seconds() + 3600 * end
+  reports.any(
+    report => from < report.unix_time <= until
+      and report.has_broken_gauge()
+      and report.closed_hour(start) != first - 1
+  )
+}
+
 fn stated_totals(reports: [Report], start: Moment, hour_count: Size) -> List<Total> {
   claim every total: Total {
     result.has(total) == is_stated(total, reports, start, hour_count)
@@ -225,7 +239,12 @@ fn stated_totals(reports: [Report], start: Moment, hour_count: Size) -> List<Tot
     }
 
     earlier = lead_up(closing, reports, start, hour)
-    totals.append(totals_ending(hour + 1, closing).filter(total => not is_exceeded(total, earlier)))
+    totals.append(
+      totals_ending(hour + 1, closing).filter(
+        total => not is_exceeded(total, earlier)
+          and not was_broken(total.start, total.end, reports, start)
+      )
+    )
   }
 
   totals
@@ -245,6 +264,7 @@ fn blank_hours(reports: [Report], start: Moment, hour_count: Size) -> List<Total
   for hour, closing in by_hour(reports, start, hour_count) {
     if not closing.is_empty()
         and closing.all(report => report.implies_dry_hour())
+        and not was_broken(hour, hour + 1, reports, start)
         and not lead_up(closing, reports, start, hour).any(report => report.tells_of_rain()) {
       totals.push(Total { start: hour, end: hour + 1, depth: 0 })
     }
