@@ -47,6 +47,11 @@ test "a full bed that won't last a day is watered when it has room" {
   expect advice_at(20_000, demand: 500) == :water_later(20, 10)
 }
 
+test "a full bed that won't last an hour isn't put off for no cans" {
+  expect advice_at(20_000, demand: 10_001) is not :water_later(_, _)
+  expect advice_at(20_000, demand: 10_000) == :water_later(1, 10)
+}
+
 test "she's asked to check the soil only if an unreported hour could change the answer" {
   expect advice_at(8000, wettest: 19_000) == :check_soil(12)
   expect advice_at(8000, rain_in: 10, wettest: 11_000) == :check_soil(3)
