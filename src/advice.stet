@@ -80,7 +80,7 @@ pub fn advise(moisture: Moisture, outlook: Outlook, can: Can) -> Advice {
   }
 
   claim if result is :water_later(hours, cans) {
-    are_just_enough(cans, can, driest, outlook, hours)
+    hours > 0 and cans > 0 and are_just_enough(cans, can, driest, outlook, hours)
   }
 
   // She's told to water if both ends of the range need it now, and to feel the soil if only the dry
