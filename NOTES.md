@@ -30,5 +30,6 @@ Beds
 
 Advice
 - A bed needs water now if it has room, and will be thirsty within 24 hours and before the rain.
+- A full bed that one hour of drying would leave thirsty is called too shallow, and is given no cans.
 - Rain is likely and useful once hours with a chance of 60% or more have brought 5 mm within 24 hours. A bed has to last until that much has fallen.
 - A forecast ends at its first missing hour or temperature. If it's shorter than 24 hours, or can't be had, the next day is taken to be rainless and as warm as the last.

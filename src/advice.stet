@@ -16,6 +16,7 @@ pub type Advice =
   | water(cans: Int)
   | check_soil(cans: Int)  // It needs these cans, unless it's near the wet end of its range.
   | water_later(hours: Size, cans: Int)
+  | too_shallow  // It's full, but one hour of drying will leave it thirsty.
   | wait_for_rain
   | has_enough  // It outlasts the forecast, with no rain.
 
@@ -74,6 +75,11 @@ pub fn advise(moisture: Moisture, outlook: Outlook, can: Can) -> Advice {
       and (hours >= 24 or driest.level == driest.capacity)
   }
 
+  claim if result is :too_shallow {
+    driest.level == driest.capacity
+      and any wanted in outlook.demand { driest.capacity - wanted < driest.capacity / 2 }
+  }
+
   // The cans are enough, and none is spare.
   claim if result is :water(cans) | :check_soil(cans) {
     cans > 0 and are_just_enough(cans, can, driest, outlook, 0)
@@ -109,7 +115,8 @@ pub fn advise(moisture: Moisture, outlook: Outlook, can: Can) -> Advice {
   if lasts_until_rain(bed, outlook) { return :wait_for_rain }
   hours = hours_until_thirsty(bed, outlook.demand) else return :has_enough
   if not is_due(bed, outlook) {
-    return :water_later(hours, can.count_for(shortfall(bed, outlook, hours)))
+    depth = shortfall(bed, outlook, hours)
+    return if depth == 0 { :too_shallow } else { :water_later(hours, can.count_for(depth)) }
   }
 
   cans = can.count_for(shortfall(bed, outlook, 0))

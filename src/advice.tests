@@ -48,7 +48,7 @@ test "a full bed that won't last a day is watered when it has room" {
 }
 
 test "a full bed that won't last an hour isn't put off for no cans" {
-  expect advice_at(20_000, demand: 10_001) is not :water_later(_, _)
+  expect advice_at(20_000, demand: 10_001) == :too_shallow
   expect advice_at(20_000, demand: 10_000) == :water_later(1, 10)
 }
 

@@ -82,6 +82,7 @@ fn instruction(given: Advice, conditions: Conditions) -> Text {
     :water(count) => "water now: {cans(count)}"
     :check_soil(count) => "feel the soil: {cans(count)} now, unless it's still moist"
     :water_later(hours, count) => "can wait until {time_in(hours, conditions)}, then {cans(count)}"
+    :too_shallow => "full, but too shallow to last an hour's heat"
     :wait_for_rain => "can wait for the rain"
     :has_enough => "can wait until at least {forecast_end(conditions)}"
   }
