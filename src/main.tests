@@ -380,6 +380,22 @@ test "a station with no reports is named, and the others are used" {
   })
 }
 
+test "a station whose reports say nothing of any hour is named, and isn't given as a source" {
+  with_servers(() => {
+    usual = routine("KZZZ", 3)
+    Peers.send(
+      each(
+        Report { ..usual, unix_time: usual.unix_time - 1800 },
+        Report { ..usual, kind: "SPECI" },
+        Report { ..usual, raw: "RMK AO2 PNO", celsius: none },
+      )
+    )
+    outcome = run_with_edit("KAAA", "KZZZ")
+    expect outcome.exit_code == 1 and outcome.stderr == "beds: KZZZ has no usable reports\n"
+    expect outcome.stdout.starts_with(usual_rain.replace("KAAA, ", ""))
+  })
+}
+
 test "with no observations, there's no advice" {
   with_servers(() => {
     set_peer_behavior(
