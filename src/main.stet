@@ -83,6 +83,12 @@ fn read_station(server: Stations, station: Str, start: Moment) -> (Text, Reading
     }
   }
 
+  // A station that's given as a source knows something of some hour.
+  claim if result is some((_, readings)) {
+    any depth in readings.rain { depth is not none }
+      or any heat in readings.temperature { heat is not none }
+  }
+
   reports = server.reports(station, start, start + 1h * history.hour_count) catch e {
     Log.line("beds: can't get the reports of {station}: {e}")
     return none
