@@ -20,7 +20,7 @@ Rain
 - What's left of a long total is spread over its unreported hours, as evenly as the other totals allow. Where totals conflict, the smaller wins. One that began before the 14 days is ignored.
 - A farther station only fills a nearer one's gaps. If its rain could be a storm that's already counted within 48 hours, only the excess is added, and with no excess the hour stays unknown.
 - If the station that filled a gap caught more within a day of that hour than the history has, the difference may have fallen then. It raises the wet end of each range, and the day's rain is printed with "or more".
-- A station is left out if any page of its reports can't be had. A call is tried up to three times.
+- A station is left out if any page of its reports can't be had, or if they give no hour's rain or temperature. A call is tried up to three times.
 
 Beds
 - A bed is thirsty below half full, and then dries more slowly.

@@ -99,7 +99,13 @@ fn read_station(server: Stations, station: Str, start: Moment) -> (Text, Reading
     return none
   }
 
-  (station, metar.readings(reports, start, history.hour_count))
+  readings = metar.readings(reports, start, history.hour_count)
+  if readings.is_empty() {
+    Log.line("beds: {station} has no usable reports")
+    return none
+  }
+
+  (station, readings)
 }
 
 fn read_forecast(setup: Setup, past: History) -> Forecast {

@@ -37,6 +37,10 @@ pub Report is Json {
 // What one station knows of each hour.
 pub data Readings { rain: List<Depth?>, temperature: List<Celsius?> }
 
+pub fn Readings.is_empty(self) -> Bool {
+  @rain.all(depth => depth is none) and @temperature.all(heat => heat is none)
+}
+
 // A routine report from the last 15 minutes of this hour of the history.
 spec fn closes(report: Report, start: Moment, hour: Int) -> Bool {
   end = start.seconds() + 3600 * (hour + 1)
