@@ -3,6 +3,8 @@
 ## Open questions
 - **Which servers?** SPEC.md names none. Observations are read as the Aviation Weather Center's METAR JSON, which has the overlapping totals that it describes, and the forecast as Open-Meteo's. Both formats were written from memory, with no network, and have only met fakes. Try them against the live services before relying on the advice.
 - **Should she be able to say how wet a bed is?** Nothing is saved between runs, so each bed starts the 14 days as anything from empty to full. That keeps rule 4, but a bed that hasn't been filled since is often answered with "feel the soil". In a rough model of 30 cm of loam, that was about one day in four in summer, and two in three in cool weather. A line in her file such as "moist on 3 May", or a level saved between runs, would narrow the range.
+- **When did a long total's rain fall?** It's spread evenly over its unreported hours. If it really fell at their start, a bed can be drier than its range by up to a day's drying, and so break rule 4. With 76 mm known only from a daily total, a bed was told to wait for rain that came 16 hours too late. Putting the rain first for the dry end, and last for the wet end, would be safe, but takes two histories and widens the ranges again.
+- **How many temperatures are enough?** One is, and the hours without count as the warmest measured. So if the only thermometer fails after a frost, nothing dries for 14 days, and there's no warning. Should it refuse to advise below some number of hours, or use the forecast's heat?
 
 ## Rules that must always hold
 1. The same rain is never counted twice, whether two totals or two stations report it.
