@@ -6,8 +6,8 @@ import ./rain { Depth }
 // otherwise may be short by `margin`.
 pub data Hour { rain: Depth?, margin: Depth = 0, watering: Depth = 0, demand: Depth = 0 }
 
-// The bed as it is if it began empty and got only the known rain, and as it is if it
-// began full and got all that may have fallen.
+// The bed as it is if it began empty and got only the known rain, and as it is if it began full
+// and got all that may have fallen.
 pub data Moisture { driest: Bucket, wettest: Bucket }
 
 pub fn Moisture.fill(edit self, depth: Depth) {

@@ -319,8 +319,6 @@ fn borrow(edit history: List<Depth?>, neighbor: [Depth?]) {
   }
 
   for hour in 0..neighbor.size {
-    invariant every later in hour..history.size { history[later] == (old history)[later] }
-
     spec before = history
     if history[hour] is none and neighbor[hour] is some(caught) {
       depth = uncounted_rain(history, neighbor, hour, caught)
@@ -366,8 +364,6 @@ fn uncounted_rain(history: [Depth?], neighbor: [Depth?], hour: Size, caught: Dep
   if caught == 0 { return 0 }
   var depth = caught
   for start in max(hour + 1 - same_rain_hours, 0)..hour + 1 {
-    invariant depth == caught or is_level_with(history, neighbor, hour, depth)
-
     for end in hour + 1..min(start + same_rain_hours, history.size) + 1 {
       invariant depth == caught or is_level_with(history, neighbor, hour, depth)
 
@@ -408,11 +404,7 @@ pub fn margin(history: [Depth?], stations: [List<Depth?>], hour: Size) -> Depth 
   at = lender(history, stations, hour) else return 0
   var most = 0
   for start in max(hour + 1 - longest_total, 0)..hour + 1 {
-    invariant most == 0 or trails(history, stations[at], hour, most)
-
     for end in hour + 1..min(start + longest_total, history.size) + 1 {
-      invariant most == 0 or trails(history, stations[at], hour, most)
-
       lead = known_rain(stations[at][start..end]) - known_rain(history[start..end])
       most = max(most, lead)
       proof if most == lead { period_trails(history, stations[at], hour, most, start, end) }
